@@ -1,0 +1,20 @@
+# Notes
+
+## Open questions
+SPEC.md leaves these open, so each was decided here.
+
+- **What does the donkey eat on a tie if a purse is empty?** Only what's there: one carrot from each
+  farmer who has one. Nobody goes into debt.
+- **Who wins at nightfall?** Nobody. It's a draw, wherever the donkey stands and whoever is richer.
+- **What is overpaying?** Winning a bid for more than the step was worth by the computer's estimate,
+  however much the computer bid. The turn that ends the game never counts, since carrots are no use
+  after it.
+
+## Rules that must always hold
+1. The carrots that we hold and the carrots that were eaten add up to the starting supply.
+2. Nobody bids more than they hold.
+3. The higher bidder pays their bid to the other, and chooses one step along a path.
+4. On a tie the donkey stays put, and eats a carrot from each of us.
+5. Nightfall ends any stalemate.
+6. The computer chooses its bid before seeing mine.
+7. The donkey starts equally drawn to both haystacks: the web favors neither of us.
