@@ -1,7 +1,4 @@
-// One straight road between the haystacks: 7, 8, 9, 10, 11.
-fn road() -> Web { web.with_paths([(9, 8), (8, 9), (8, 7)]) }
-
-fn bids(player: Carrots, computer: Carrots) -> Amounts { Amounts { player, computer } }
+import ./helpers { bids, road }
 
 test "the higher bidder pays the other, and takes one step" {
   var game = Game.new()

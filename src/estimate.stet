@@ -1,0 +1,78 @@
+// Works backward from nightfall, to estimate the purse that a farmer needs at every junction.
+//
+// Say that a farmer would need the share `best` of all carrots after the step that they'd choose,
+// and `worst` after the other farmer's. With the average of the two, they can bid half of the gap:
+// paying it leaves them `best`, and being paid it gives them `worst`. This is Richman's rule. It's
+// an estimate here because it leaves out ties, and treats carrots as if they could be cut.
+import ./game { Carrots, Farmer, Game, Turns }
+import ./web { Spot, Web, all_spots, spot_count }
+
+// Each turn halves a share once, so shares of this are exact.
+pub const whole = 1 << game.turns_in_a_day
+
+// A farmer needs more than this part of the carrots in play. So `whole` is out of reach.
+pub type Share = Int where 0 <= it <= whole
+
+// The shares at each spot, for each number of turns left.
+type Shares = [[Share; spot_count]; game.turns_in_a_day + 1]
+
+pub type Estimate { player: Shares, computer: Shares }
+
+pub fn Estimate.new(paths: Web) -> Estimate {
+  Estimate { player: work_backward(paths, :player), computer: work_backward(paths, :computer) }
+}
+
+fn work_backward(paths: Web, farmer: Farmer) -> Shares {
+  var shares: Shares = [[whole; spot_count]; game.turns_in_a_day + 1]
+  shares[0][farmer.haystack] = 0
+  for turns in 1..=game.turns_in_a_day {
+    for spot in all_spots() {
+      shares[turns][spot] = match best_and_worst(paths, spot, shares[turns - 1]) {
+        some((best, worst)) => (best + worst) / 2
+        none => shares[turns - 1][spot]
+      }
+    }
+  }
+
+  shares
+}
+
+// The least and the greatest share that's one step away, or none if no path leaves the spot.
+fn best_and_worst(paths: Web, spot: Spot, shares: [Share; spot_count]) -> (Share, Share)? {
+  nearby = paths.exits(spot).map(next => shares[next])
+  (try nearby.min(), try nearby.max())
+}
+
+fn Estimate.shares(self, farmer: Farmer, turns_left: Turns) -> [Share; spot_count] {
+  if farmer == :player { @player[turns_left] } else { @computer[turns_left] }
+}
+
+// The smallest purse that would win from this spot in the time that's left, or none if none would.
+pub fn Estimate.purse_needed(self, state: Game, farmer: Farmer, spot: Spot) -> Int? {
+  if spot == farmer.haystack { return 0 }
+  needed = @shares(farmer, state.turns_left)[spot] * state.held() / whole + 1
+  if needed <= state.held() { needed } else { none }
+}
+
+// How far a farmer's purse is above what they need, where a carrot counts as `whole`.
+pub fn Estimate.surplus(self, state: Game, farmer: Farmer) -> Int {
+  share = @shares(farmer, state.turns_left)[state.donkey]
+  state.purses.of(farmer) * whole - share * state.held()
+}
+
+// What the next step is worth, rounded up. Late in the day, a step can matter more to one farmer's
+// chance of winning than to the other's. It's then worth the larger price to both, since one has to
+// stop the other.
+pub fn Estimate.worth(self, paths: Web, state: Game) -> Carrots {
+  require state.phase() == :bidding
+
+  var widest_gap = 0
+  for farmer in Farmer.all {
+    shares = @shares(farmer, state.turns_left - 1)
+    if best_and_worst(paths, state.donkey, shares) is some((best, worst)) {
+      widest_gap = max(widest_gap, worst - best)
+    }
+  }
+
+  (widest_gap * state.held()).ceil_div(2 * whole)
+}

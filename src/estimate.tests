@@ -1,0 +1,73 @@
+import ./helpers { after_ties, bids, lead, road, web_of }
+
+fn needs_along_road(state: Game, farmer: Farmer) -> List<Int?> {
+  estimate = Estimate.new(road())
+  spots: List<Spot> = [7, 8, 9, 10, 11]
+  spots.map(spot => estimate.purse_needed(state, farmer, spot))
+}
+
+test "with all day, a road's junctions need just over a quarter, a half and three quarters" {
+  expect needs_along_road(Game.new(), :player) == [0, 26, 51, 76, none]
+  expect needs_along_road(Game.new(), :computer) == [none, 76, 51, 26, 0]
+  expect Estimate.new(road()).worth(road(), Game.new()) == 25
+}
+
+test "dusk raises what's needed, and puts far junctions out of reach" {
+  expect needs_along_road(after_ties(18), :player) == [0, 33, 49, none, none]    // of 64 carrots
+  expect needs_along_road(after_ties(19), :player) == [0, 32, none, none, none]  // of 62
+  expect needs_along_road(after_ties(20), :player) == [0, none, none, none, none]
+}
+
+test "on the last turn, a step is worth half of the carrots by a haystack, and nothing elsewhere" {
+  estimate = Estimate.new(road())
+  expect estimate.worth(road(), after_ties(19)) == 0
+
+  var state = after_ties(18)
+  to: Spot = each(8, 10)
+  lead(edit state, bids(1, 0), to)
+  expect estimate.worth(road(), state) == 32
+}
+
+test "both farmers need the same at the start, and neither has it" (seed: u32) {
+  estimate = Estimate.new(web_of(seed))
+  needed = estimate.purse_needed(Game.new(), :player, web.center) else panic("out of reach")
+  expect estimate.purse_needed(Game.new(), :computer, web.center) == needed
+  expect needed > 50
+}
+
+// Says for each spot and purse whether the player can force a win, by trying every bid. All 100
+// carrots are in play, and `ties_to_player` says who leads when the bids are equal.
+fn forced_wins(paths: Web, turns: Int, ties_to_player: Bool) -> List<List<Bool>> {
+  var wins = all_spots().map(spot => List.filled(101, spot == 7))
+  for _ in 0..turns {
+    later = copy wins
+    for spot in all_spots().filter(spot => not web.is_haystack(spot)) {
+      exits = paths.exits(spot)
+      for purse in 0..=100 {
+        wins[spot][purse] = range_of(purse).any(bid => {
+          outbid = if ties_to_player { bid + 1 } else { bid }
+          exits.any(to => later[to][purse - bid])
+            and (outbid > 100 - purse or exits.all(to => later[to][purse + outbid]))
+        })
+      }
+    }
+  }
+
+  wins
+}
+
+fn range_of(last: Int) -> List<Int> { List.filled_by(last + 1, n => n) }
+
+test "the estimate lies between the exact answers for winning and for losing every tie" {
+  paths = web_of(u32(each(0..6)))
+  estimate = Estimate.new(paths)
+  generous = forced_wins(paths, game.turns_in_a_day, true)
+  harsh = forced_wins(paths, game.turns_in_a_day, false)
+  for spot in all_spots() {
+    needed = estimate.purse_needed(Game.new(), :player, spot) else 101
+    least = generous[spot].find(true) else 101
+    most = harsh[spot].find(true) else 101
+    expect least <= needed <= most
+    expect most - least <= 12
+  }
+}

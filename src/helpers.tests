@@ -1,0 +1,25 @@
+import random
+import ./game { Amounts, Carrots, Game }
+import ./web { Spot, Web }
+
+// One straight road between the haystacks: 7, 8, 9, 10, 11.
+pub fn road() -> Web { web.with_paths([(9, 8), (8, 9), (8, 7)]) }
+
+pub fn web_of(seed: u32) -> Web {
+  var rng = random.new(seed)
+  web.generate(edit rng)
+}
+
+pub fn bids(player: Carrots, computer: Carrots) -> Amounts { Amounts { player, computer } }
+
+pub fn after_ties(count: Int) -> Game {
+  var state = Game.new()
+  for _ in 0..count { state.settle(bids(0, 0)) }
+  state
+}
+
+// Plays a turn on the road, which the higher bidder ends at `to`.
+pub fn lead(edit state: Game, offers: Amounts, to: Spot) {
+  state.settle(offers)
+  state.step(road(), state.leader else panic("the bids were equal"), to)
+}
