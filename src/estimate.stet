@@ -60,9 +60,9 @@ pub fn Estimate.surplus(self, state: Game, farmer: Farmer) -> Int {
   state.purses.of(farmer) * whole - share * state.held()
 }
 
-// What the next step is worth, rounded up. Late in the day, a step can matter more to one farmer's
-// chance of winning than to the other's. It's then worth the larger price to both, since one has to
-// stop the other.
+// What the next step is worth, rounded down. Late in the day, a step can matter more to one
+// farmer's chance of winning than to the other's. It's then worth the larger price to both, since
+// one has to stop the other.
 pub fn Estimate.worth(self, paths: Web, state: Game) -> Carrots {
   require state.phase() == :bidding
 
@@ -74,5 +74,5 @@ pub fn Estimate.worth(self, paths: Web, state: Game) -> Carrots {
     }
   }
 
-  (widest_gap * state.held()).ceil_div(2 * whole)
+  widest_gap * state.held() / (2 * whole)
 }
