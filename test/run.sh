@@ -1,8 +1,21 @@
 #!/bin/sh
-# Runs the built program, $PROGRAM, in an empty folder.
+# Plays the built program, $PROGRAM, in an empty folder.
 set -eu
 
-"$PROGRAM" --seed 1 > first
-"$PROGRAM" --seed 1 > second
+# A farmer who never bids loses, and the same seed repeats the game.
+yes 0 | head -n 20 > bids
+"$PROGRAM" --seed 1 < bids > first
+cat bids | "$PROGRAM" --seed 1 > second
 cmp first second
-grep -qF '(I)' first
+grep -qF 'Buridan wins.' first
+
+# Without a seed, it picks one and says which.
+"$PROGRAM" < bids > first
+seed=$(sed -n 's/^Web \([0-9]*\)\..*/\1/p' first)
+"$PROGRAM" --seed "$seed" < bids > second
+cmp first second
+
+# A huge line and bytes that aren't text are only bad bids.
+{ head -c 20000000 /dev/zero | tr '\0' 9; printf '\n\377\376\n15\r\n'; } | "$PROGRAM" --seed 2 > out
+[ "$(grep -c 'Bid a whole number' out)" = 2 ]
+grep -qF 'You bid 15,' out

@@ -1,0 +1,156 @@
+// These tests run the real main on a simulated machine.
+import server/scenarios { becomes_true, run_command, start_command }
+import ./game { Carrots }
+
+fn with_tool(scene: fn()) { scenarios.run(main, autostart: false, scene) }
+
+// Plays to the end of the input, and returns what was printed.
+fn transcript(arguments: Str, input: Str) -> Text {
+  finished = run_command(arguments, input: input)
+  expect finished.exit_code == 0 and finished.stderr == ""
+  finished.stdout
+}
+
+fn numbers_in(line: Str) -> List<Int> {
+  line.words().filter_map(word => word.trim_chars(ascii_set(",.()")).to_int())
+}
+
+// Whichever of these is an exit gets taken, and the rest are refused.
+const any_step = "home\nd\nh\nk\ne\nl\na\no\ni\nb\np\nf\nm\nc\nq\ng\nj\nn\n"
+
+test "the higher bidder pays, and leads" with scenarios {
+  with_tool(() => {
+    ours = transcript("--seed 2", "15\n e \n")
+    expect ours.contains("You bid 15, and Buridan bid 14.\nYou pay him 15 carrots.\n")
+    expect ours.contains("Where do you lead the donkey? (E, F, L, M)\n")
+    expect ours.contains("(E)") and ours.contains("You 35, Buridan 65, eaten 0.")
+
+    his = transcript("--seed 2", "13\n")
+    expect his.contains("He pays you 14 carrots.\nBuridan leads the donkey to M.\n")
+    expect his.contains("(M)") and his.contains("You 64, Buridan 36, eaten 0.")
+  })
+}
+
+test "a tie leaves the donkey where it is" with scenarios {
+  with_tool(() => {
+    (_, some(later)) = transcript("--seed 2", "14\n").cut_text("eats a carrot from each.\n")
+      else panic("there was no tie")
+    expect later.contains("(I)") and later.contains("You 49, Buridan 49, eaten 2.")
+  })
+}
+
+test "a bad bid is asked for again, and costs nothing" with scenarios {
+  with_tool(() => {
+    bad = each("51", "-1", "1.5", "e", "1 2", "99999999999999999999999", "é")
+    printed = transcript("--seed 2", "{bad}\n\n15\n")
+    expect printed.count("You hold 50 carrots. Bid a whole number from 0 to 50.") == 1
+    expect printed.contains("You bid 15, and Buridan bid 14.")
+  })
+}
+
+test "a bad step is asked for again" with scenarios {
+  with_tool(() => {
+    printed = transcript("--seed 2", "15\n{each("h", "i", "home", "3", "ef")}\nF\n")
+    expect printed.count("No path leads there from I.") == 1 and printed.contains("(F)")
+  })
+}
+
+test "help and quit work at both prompts" with scenarios {
+  with_tool(() => {
+    printed = transcript("--seed 2", "{each("", "15\n")}HELP\nquit\n15\ne\n")
+    expect printed.count("A donkey stands between") == 2
+    expect printed.contains("You leave the donkey") and not printed.contains("Turn 2")
+  })
+}
+
+test "each prompt is shown before its answer is awaited" with scenarios {
+  with_tool(() => {
+    process = start_command("--seed 2")
+    expect becomes_true(1s, () => process.stdout().ends_with("(0 to 50)\n"))
+    expect not process.stdout().contains("Buridan bid")
+    process.type_text("15\n")
+    expect becomes_true(1s, () => process.stdout().ends_with("(E, F, L, M)\n"))
+    process.type_text("quit\n")
+    expect process.wait_for_exit(1s) == 0
+  })
+}
+
+test "a wrong option is refused" with scenarios {
+  with_tool(() => {
+    refused = run_command(each("--rival cruel", "--seed -1", "--seed x", "extra"))
+    expect refused.exit_code == 2 and refused.stdout == ""
+  })
+}
+
+type Modest = Int where 0 <= it <= 25
+
+fn typed(bids: [Modest]) -> Text { bids.map(bid => "{bid}\n{any_step}").join("") }
+
+fn computer_bids(printed: Str) -> List<Int> {
+  printed.lines().filter(line => line.starts_with("You bid ")).map(line => numbers_in(line)[1])
+}
+
+test "the computer's bid doesn't depend on the player's" (
+  seed: u32,
+  skill: Skill,
+  earlier: [Modest; 2],
+  bid: Carrots,
+) with scenarios {
+  with_tool(() => {
+    arguments = "--seed {seed} --rival {skill.name}"
+    start = typed(earlier[..each(0..=2)])
+    with_nothing = computer_bids(transcript(arguments, "{start}0\n"))
+    with_bid = computer_bids(transcript(arguments, "{start}{bid}\n"))
+    expect with_bid == with_nothing or with_bid == with_nothing[..with_nothing.size - 1]
+  })
+}
+
+// Keeps its own books from the printed bids, as SPEC.md describes, and compares every printed
+// purse.
+test "a whole game's carrots add up" (seed: u32, skill: Skill, bids: [Modest; 20]) with scenarios {
+  with_tool(() => {
+    // The zeros stand in for bids that were refused.
+    input = typed(bids) + typed(List.filled(20, 0))
+    printed = transcript("--seed {seed} --rival {skill.name}", input)
+    var ours = 50, his = 50, turns = 0
+    for line in printed.lines() {
+      if line.starts_with("Carrots: ") { expect numbers_in(line) == [ours, his, 100 - ours - his] }
+      if not line.starts_with("You bid ") { continue }
+
+      [our_bid, his_bid] = numbers_in(line) else panic("two bids are shown")
+      expect our_bid <= ours and his_bid <= his
+      turns += 1
+      if our_bid > his_bid {
+        ours -= our_bid
+        his += our_bid
+      } else if his_bid > our_bid {
+        his -= his_bid
+        ours += his_bid
+      } else {
+        if ours > 0 { ours -= 1 }
+        if his > 0 { his -= 1 }
+      }
+    }
+
+    expect turns <= 20
+    expect printed.contains("You win!") == printed.contains("(HOME)")
+    expect printed.contains("Buridan wins.") == printed.contains("(RIVAL)")
+    if not (printed.contains("(HOME)") or printed.contains("(RIVAL)")) {
+      expect turns == 20 and printed.contains("It's a draw.")
+    }
+  })
+}
+
+test "matching every bid keeps the donkey still until nightfall" with scenarios {
+  with_tool(() => {
+    // The seed repeats the game, so each run reveals the next bid to match.
+    var input = ""
+    for turn in 0..20 {
+      input += "{computer_bids(transcript("--seed 2", input + "0\n"))[turn]}\n"
+    }
+
+    printed = transcript("--seed 2", input)
+    expect printed.contains("You 30, Buridan 30, eaten 40.\n\nNight falls")
+    expect not printed.contains("leads the donkey to")
+  })
+}

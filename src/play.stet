@@ -1,0 +1,108 @@
+// Plays one game with the person at the terminal.
+import io
+import random
+import ./estimate { Estimate }
+import ./game { Amounts, Carrots, Ending, Game }
+import ./map
+import ./rival { Rival, Skill }
+import ./web { Spot, Web }
+import ./words
+
+// The player typed quit, or their input ended.
+type Quit {}
+
+type Session { paths: Web, rival: Rival, rng: random.Rng, input: io.Reader, state: Game }
+
+pub fn run(seed: u32, skill: Skill) {
+  var rng = random.new(seed)
+  paths = web.generate(edit rng)
+  opponent = Rival.new(paths, Estimate.new(paths), skill)
+  var session = Session { paths, rival: opponent, rng, input: io.stdin(), state: Game.new() }
+
+  Console.print(words.title(seed, skill))
+  Console.print(words.help)
+  session.play_day() catch Quit(_) { Console.print("\n{words.farewell}") }
+}
+
+fn Session.play_day(edit self) {
+  loop {
+    match @state.phase() {
+      :bidding => @hold_auction()
+      :stepping(:player) => {
+        to = @ask_step()
+        @state.step(@paths, :player, to) catch _ { panic("the player chose among the exits") }
+      }
+      :stepping(:computer) => {
+        to = @rival.choose_step(@state, :computer)
+        @state.step(@paths, :computer, to) catch _ { panic("the computer chose among the exits") }
+        Console.print(words.computer_step(to))
+      }
+      :over(ending) => return @announce(ending)
+    }
+  }
+}
+
+fn Session.hold_auction(edit self) {
+  require @state.phase() == :bidding
+
+  // The computer chooses before anything is read from the player, and is held to that choice.
+  claim before Rival.choose_bid { not Stdin.read called and not Session.ask called }
+  claim before Session.ask { Rival.choose_bid returned _ }
+  claim before Session.open_bids(_, bids) { last Rival.choose_bid returned bids.computer }
+  claim before Session.open_bids(_, bids) { last Session.ask_bid returned bids.player }
+
+  // Both bids are always affordable, so each auction that the player answers uses up a turn.
+  claim Game.settle never failed
+  claim if succeeds { @state.turns_left == old @state.turns_left - 1 }
+
+  sealed = @rival.choose_bid(@state, edit @rng)
+  Console.print(words.turn_heading(@state))
+  Console.print(words.scene(@paths, @state))
+  bid = @ask_bid()
+  @open_bids(Amounts { player: bid, computer: sealed })
+}
+
+fn Session.open_bids(edit self, bids: Amounts) {
+  claim before Game.settle(_, settled) { settled == bids }
+
+  before = @state
+  @state.settle(bids) catch _ { panic("both bids are affordable") }
+  Console.print(words.opened_bids(bids, before, @state))
+}
+
+fn Session.ask_bid(edit self) -> Carrots {
+  loop {
+    answer = @ask(words.bid_prompt(@state))
+    if answer.to_int() is some(bid) and @state.can_afford(:player, bid) { return bid }
+    Console.print(words.bad_bid(@state))
+  }
+}
+
+fn Session.ask_step(edit self) -> Spot {
+  exits = @paths.exits(@state.donkey)
+  loop {
+    answer = @ask(words.step_prompt(exits))
+    if exits.first_where(to => answer.equals_no_case_ascii(map.name(to))) is some(to) { return to }
+    Console.print(words.bad_step(@state.donkey))
+  }
+}
+
+// Returns the first line that's neither blank nor a command.
+fn Session.ask(edit self, prompt: Str) -> Text {
+  loop {
+    Console.print(prompt)
+    line = @input.read_line() else fail Quit {}
+    answer = line.trim().lower_ascii().utf8_lossy()
+    match answer {
+      "quit" => fail Quit {}
+      "help" | "?" => Console.print("\n{words.help}\n")
+      "" => {}
+      else => return answer
+    }
+  }
+}
+
+fn Session.announce(self, ending: Ending) {
+  Console.print(words.scene(@paths, @state))
+  Console.print("\n{words.ending(ending)}")
+}
