@@ -76,3 +76,13 @@ pub fn Estimate.worth(self, paths: Web, state: Game) -> Carrots {
 
   widest_gap * state.held() / (2 * whole)
 }
+
+// The most that the player should pay for the next step. That's its worth, except that one more
+// than the computer holds is always enough, and that beside a haystack the whole game is at stake.
+pub fn Estimate.fair_price(self, paths: Web, state: Game) -> Int {
+  require state.phase() == :bidding
+
+  enough = state.purses.computer + 1
+  if paths.exits(state.donkey).any(web.is_haystack) { return min(enough, state.purses.player) }
+  min(enough, @worth(paths, state))
+}

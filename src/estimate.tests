@@ -28,6 +28,26 @@ test "on the last turn, a step is worth half of the carrots by a haystack, and n
   expect estimate.worth(road(), state) == 32
 }
 
+test "a fair price is the step's worth, or by a haystack what makes sure of the step" {
+  estimate = Estimate.new(road())
+  expect estimate.fair_price(road(), Game.new()) == 25
+
+  var richer = Game.new()
+  lead(edit richer, bids(0, 10), each(8, 10))
+  expect estimate.fair_price(road(), richer) == 41
+
+  var poorer = Game.new()
+  lead(edit poorer, bids(10, 0), each(8, 10))
+  expect estimate.fair_price(road(), poorer) == 40
+}
+
+test "a fair price is never more than it takes to outbid the computer" {
+  var state = Game.new()
+  lead(edit state, bids(0, 40), 10)
+  lead(edit state, bids(1, 0), 9)
+  expect Estimate.new(road()).fair_price(road(), state) == 12
+}
+
 test "both farmers need the same at the start, and neither has it" (seed: u32) {
   estimate = Estimate.new(web_of(seed))
   needed = estimate.purse_needed(Game.new(), :player, web.center) else panic("out of reach")

@@ -63,6 +63,16 @@ test "help and quit work at both prompts" with scenarios {
   })
 }
 
+test "a hint shows the needs at both prompts, and changes nothing" with scenarios {
+  with_tool(() => {
+    printed = transcript("--seed 2", "hint\n15\nhint\ne\n")
+    expect printed.count("The purse that you need") == 2
+    expect printed.contains("You hold 50. This step is worth up to 16 carrots.")  // (72 - 39) / 2
+    expect printed.contains("You hold 35. You'd need 39 at E, 67 at F, 45 at L, 72 at M.")
+    expect printed.contains("You bid 15, and Buridan bid 14.") and printed.contains("(E)")
+  })
+}
+
 test "each prompt is shown before its answer is awaited" with scenarios {
   with_tool(() => {
     process = start_command("--seed 2")

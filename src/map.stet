@@ -13,7 +13,10 @@ pub fn name(spot: Spot) -> Text {
 }
 
 // Draws the spots by their names, with the donkey's in parentheses.
-pub fn draw(paths: Web, donkey: Spot) -> Text {
+pub fn draw(paths: Web, donkey: Spot) -> Text { draw_labeled(paths, donkey, name) }
+
+// Draws each junction as a label of up to three characters. The haystacks keep their names.
+pub fn draw_labeled(paths: Web, donkey: Spot, label_of: fn(Spot) -> Text) -> Text {
   var canvas = List.filled(9, List.filled(2 * margin + 9 * column_width, u8(' ')))
   for a in all_spots() {
     for b in all_spots() {
@@ -25,7 +28,8 @@ pub fn draw(paths: Web, donkey: Spot) -> Text {
   }
 
   for spot in all_spots() {
-    text = if spot == donkey { "({name(spot)})" } else { " {name(spot)} " }
+    label = if is_haystack(spot) { name(spot) } else { label_of(spot) }
+    text = if spot == donkey { "({label})" } else { " {label} " }
 
     // A haystack's long name sticks out of the web, so that it doesn't cover a path.
     left = if spot == web.left_haystack { x(spot) + 2 - text.size } else { x(spot) - 1 }

@@ -17,3 +17,8 @@ test "draws two-way paths, one-way paths and the donkey" {
   expect draw(paths, 7).contains("  (HOME)----- H ----- I ----- J ----- RIVAL\n")
   expect draw(paths, 11).contains("   HOME ----- H ----- I ----- J -----(RIVAL)\n")
 }
+
+test "a long label leaves a path's arrow showing" {
+  paths = web.with_paths([(8, 7), (9, 8)])
+  expect draw_labeled(paths, 9, _ => "100").contains("HOME ----- 100 <--(100)>-- 100 --- RIVAL\n")
+}

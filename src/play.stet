@@ -11,13 +11,27 @@ import ./words
 // The player typed quit, or their input ended.
 type Quit {}
 
-type Session { paths: Web, rival: Rival, rng: random.Rng, input: io.Reader, state: Game }
+type Session {
+  paths: Web,
+  estimate: Estimate,
+  rival: Rival,
+  rng: random.Rng,
+  input: io.Reader,
+  state: Game,
+}
 
 pub fn run(seed: u32, skill: Skill) {
   var rng = random.new(seed)
   paths = web.generate(edit rng)
-  opponent = Rival.new(paths, Estimate.new(paths), skill)
-  var session = Session { paths, rival: opponent, rng, input: io.stdin(), state: Game.new() }
+  needs = Estimate.new(paths)
+  var session = Session {
+    paths,
+    estimate: needs,
+    rival: Rival.new(paths, needs, skill),
+    rng,
+    input: io.stdin(),
+    state: Game.new(),
+  }
 
   Console.print(words.title(seed, skill))
   Console.print(words.help)
@@ -95,6 +109,7 @@ fn Session.ask(edit self, prompt: Str) -> Text {
     answer = line.trim().lower_ascii().utf8_lossy()
     match answer {
       "quit" => fail Quit {}
+      "hint" => Console.print(words.hint(@paths, @estimate, @state))
       "help" | "?" => Console.print("\n{words.help}\n")
       "" => {}
       else => return answer

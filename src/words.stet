@@ -1,4 +1,5 @@
 // What the game says.
+import ./estimate { Estimate }
 import ./game { Amounts, Ending, Game }
 import ./map
 import ./rival { Skill }
@@ -13,7 +14,8 @@ pub const help = """
   each of you. If it's still undecided at nightfall, nobody wins.
 
   The donkey is drawn like (I). A path with an arrow only runs that way.
-  Type help to read this again, or quit to leave.
+  Type hint to see the purse that you need at every junction, help to read
+  this again, or quit to leave.
   """
 
 pub fn title(seed: u32, skill: Skill) -> Text {
@@ -40,6 +42,29 @@ pub fn turn_heading(state: Game) -> Text {
 pub fn scene(paths: Web, state: Game) -> Text {
   purses = "You {state.purses.player}, Buridan {state.purses.computer}, eaten {state.eaten}"
   "\n{map.draw(paths, state.donkey)}\n\nCarrots: {purses}."
+}
+
+pub fn hint(paths: Web, estimate: Estimate, state: Game) -> Text {
+  needs = map.draw_labeled(paths, state.donkey, spot => {
+    needed_text(estimate.purse_needed(state, :player, spot))
+  })
+
+  advice = if state.phase() == :bidding {
+    "This step is worth up to {carrots(estimate.fair_price(paths, state))}."
+  } else {
+    choices = paths.exits(state.donkey).map(to => {
+      "{needed_text(estimate.purse_needed(state, :player, to))} at {map.name(to)}"
+    })
+
+    "You'd need {choices.join(", ")}."
+  }
+
+  heading = "The purse that you need to win by nightfall, roughly (x is out of reach):"
+  "\n{heading}\n\n{needs}\n\nYou hold {state.purses.player}. {advice}"
+}
+
+pub fn needed_text(needed: Int?) -> Text {
+  if needed is some(count) { "{count}" } else { "x" }
 }
 
 pub fn bid_prompt(state: Game) -> Text {
