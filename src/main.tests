@@ -73,6 +73,15 @@ test "a hint shows the needs at both prompts, and changes nothing" with scenario
   })
 }
 
+test "the chart closes a game that was left, if any bids were opened" with scenarios {
+  with_tool(() => {
+    expect not transcript("--seed 2", "quit\n").contains("WHERE YOU OVERPAID")
+    printed = transcript("--seed 2", "20\ne\nquit\n")
+    expect printed.contains("   1   I    50    55   14     20     16  ================#### +4\n")
+    expect printed.ends_with("You overpaid by 4 carrots, on turn 1 at I.\n")
+  })
+}
+
 test "each prompt is shown before its answer is awaited" with scenarios {
   with_tool(() => {
     process = start_command("--seed 2")
@@ -143,6 +152,8 @@ test "a whole game's carrots add up" (seed: u32, skill: Skill, bids: [Modest; 20
     }
 
     expect turns <= 20
+    (_, some(chart)) = printed.cut_text("Yours  Worth\n") else panic("there's no chart")
+    expect chart.lines().find("") == turns
     expect printed.contains("You win!") == printed.contains("(HOME)")
     expect printed.contains("Buridan wins.") == printed.contains("(RIVAL)")
     if not (printed.contains("(HOME)") or printed.contains("(RIVAL)")) {

@@ -1,6 +1,7 @@
 // Plays one game with the person at the terminal.
 import io
 import random
+import ./chart
 import ./estimate { Estimate }
 import ./game { Amounts, Carrots, Ending, Game }
 import ./map
@@ -18,6 +19,7 @@ type Session {
   rng: random.Rng,
   input: io.Reader,
   state: Game,
+  turns: List<chart.Turn> = [],
 }
 
 pub fn run(seed: u32, skill: Skill) {
@@ -36,6 +38,9 @@ pub fn run(seed: u32, skill: Skill) {
   Console.print(words.title(seed, skill))
   Console.print(words.help)
   session.play_day() catch Quit(_) { Console.print("\n{words.farewell}") }
+  if not session.turns.is_empty() {
+    Console.print("\n{chart.draw(session.turns, session.state.phase() is :over(_))}")
+  }
 }
 
 fn Session.play_day(edit self) {
@@ -80,6 +85,14 @@ fn Session.open_bids(edit self, bids: Amounts) {
   claim before Game.settle(_, settled) { settled == bids }
 
   before = @state
+  @turns.push(chart.Turn {
+    donkey: before.donkey,
+    held: before.purses.player,
+    needed: @estimate.purse_needed(before, :player, before.donkey),
+    price: @estimate.fair_price(@paths, before),
+    bids,
+  })
+
   @state.settle(bids) catch _ { panic("both bids are affordable") }
   Console.print(words.opened_bids(bids, before, @state))
 }
