@@ -18,3 +18,15 @@ SPEC.md leaves these open, so each was decided here.
 5. Nightfall ends any stalemate.
 6. The computer chooses its bid before seeing mine.
 7. The donkey starts equally drawn to both haystacks: the web favors neither of us.
+
+## Other rules
+- A bid can be 0. Whoever wins a bid has to step, even if every path leads the wrong way.
+- A step that's bought on the last turn is still taken, and can win.
+- The donkey at a haystack wins for its owner, whoever led it there.
+- A bid or a step that isn't allowed is asked for again, and costs nothing. Answers ignore case and
+  the spaces around them, and a blank line repeats the prompt.
+- The end of input counts as `quit`. Leaving early still shows the chart, if any bids were opened.
+- A step's worth is rounded down, and is never more than the computer's purse and one carrot. Beside
+  a haystack the game is at stake, so the step is worth that much, or all that you hold if it's less.
+- The same seed, skill and answers give the same game. Hints are free, and change nothing.
+- The exit code is 0 however the game ends, 2 for a wrong option and 1 if input can't be read.

@@ -24,7 +24,7 @@ pub fn Rival.new(paths: Web, estimate: Estimate, skill: Skill) -> Rival {
 }
 
 // Draws one of the bids whose worst result is nearly the best.
-pub fn Rival.choose_bid(self, state: Game, edit rng: random.Rng) -> Carrots {
+pub fn Rival.choose_bid(self, state: Game, edit rng: random.Rng) -> Carrots uses nothing {
   require state.phase() == :bidding
   claim result <= state.purses.computer
 
