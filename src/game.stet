@@ -51,7 +51,11 @@ pub fn Game.new() -> Game {
 }
 
 // The carrots that are still in play.
-pub fn Game.held(self) -> Carrots { supply - @eaten }
+pub fn Game.held(self) -> Carrots {
+  claim result == @purses.player + @purses.computer
+
+  supply - @eaten
+}
 
 pub fn Game.phase(self) -> Phase {
   // Nightfall ends the bidding, and only a step that was already paid for may follow it.
@@ -62,13 +66,28 @@ pub fn Game.phase(self) -> Phase {
   claim (result == :over(:won(:player))) == (@donkey == web.left_haystack)
   claim (result == :over(:won(:computer))) == (@donkey == web.right_haystack)
 
+  // Until then the game goes on, whatever is in the purses. Nobody loses a turn, or a step that
+  // they paid for.
+  spec is_undecided = @donkey != web.left_haystack and @donkey != web.right_haystack
+  claim (result == :bidding) == (is_undecided and @leader is none and @turns_left > 0)
+  claim every farmer: Farmer {
+    (result == :stepping(farmer)) == (is_undecided and @leader == farmer)
+  }
+
+  claim (result == :over(:nightfall)) == (is_undecided and @leader is none and @turns_left == 0)
+
   if @donkey == Farmer.player.haystack { return :over(:won(:player)) }
   if @donkey == Farmer.computer.haystack { return :over(:won(:computer)) }
   if @leader is some(farmer) { return :stepping(farmer) }
   if @turns_left == 0 { :over(:nightfall) } else { :bidding }
 }
 
-pub fn Game.can_afford(self, farmer: Farmer, bid: Int) -> Bool { 0 <= bid <= @purses.of(farmer) }
+pub fn Game.can_afford(self, farmer: Farmer, bid: Int) -> Bool {
+  claim if farmer == :player { result == (0 <= bid <= @purses.player) }
+  claim if farmer == :computer { result == (0 <= bid <= @purses.computer) }
+
+  0 <= bid <= @purses.of(farmer)
+}
 
 // Opens both bids, which uses up a turn.
 pub fn Game.settle(edit self, bids: Amounts) {

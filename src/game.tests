@@ -1,4 +1,4 @@
-import ./helpers { bids, road }
+import ./helpers { bids, lead, road }
 
 test "the higher bidder pays the other, and takes one step" {
   var game = Game.new()
@@ -42,6 +42,17 @@ test "nightfall ends a day of ties" {
   for _ in 0..20 { game.settle(bids(5, 5)) }
   expect game.phase() == :over(:nightfall) and game.eaten == 40
   expect game.settle(bids(1, 0)) fails :out_of_turn
+}
+
+test "a farmer with an empty purse still gets all 20 turns" {
+  var game = Game.new()
+  lead(edit game, each(bids(50, 0), bids(0, 50)), 8)
+  for _ in 1..20 {
+    expect game.phase() == :bidding
+    game.settle(bids(0, 0))
+  }
+
+  expect game.phase() == :over(:nightfall) and game.eaten == 19
 }
 
 test "a step that was bought on the last turn can still win" {
