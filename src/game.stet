@@ -42,6 +42,9 @@ pub type Game {
 }
   claim @purses.player + @purses.computer + @eaten == supply
 
+  // The donkey can't eat the whole supply in a day, so a tie always finds it a carrot.
+  claim @eaten <= 2 * (turns_in_a_day - @turns_left) and @purses.player + @purses.computer > 0
+
 pub fn Game.new() -> Game {
   claim result.donkey == web.center and result.purses.player == result.purses.computer
   claim result.eaten == 0 and result.turns_left == turns_in_a_day and result.phase() == :bidding

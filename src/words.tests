@@ -1,0 +1,47 @@
+import ./game { Carrots }
+import ./helpers { after_ties, bids, lead }
+
+fn said_after(before: Game, ours: Carrots, his: Carrots) -> Text {
+  var after = copy before
+  after.settle(bids(ours, his))
+  opened_bids(bids(ours, his), before, after)
+}
+
+// The game after a first turn that empties this farmer's purse.
+fn with_empty_purse(farmer: game.Farmer) -> Game {
+  var state = Game.new()
+  lead(edit state, if farmer == :player { bids(50, 0) } else { bids(0, 50) }, 8)
+  state
+}
+
+test "says who pays whom" {
+  expect said_after(Game.new(), 7, 3) == "You bid 7, and Buridan bid 3.\nYou pay him 7 carrots."
+  expect said_after(Game.new(), 0, 1) == "You bid 0, and Buridan bid 1.\nHe pays you 1 carrot."
+}
+
+test "a tie says whose carrots were eaten" {
+  tie = "You bid 0, and Buridan bid 0.\nThe donkey stands still, and eats"
+  expect said_after(Game.new(), 0, 0) == "{tie} a carrot from each."
+  expect said_after(with_empty_purse(:player), 0, 0) == "{tie} one of his carrots."
+  expect said_after(with_empty_purse(:computer), 0, 0) == "{tie} one of your carrots."
+}
+
+test "a farmer's last carrot is still eaten from each" {
+  var state = Game.new()
+  lead(edit state, each(bids(49, 0), bids(0, 49)), 8)
+  expect said_after(state, 1, 1).ends_with("eats a carrot from each.")
+}
+
+fn heading_of(turn: Int) -> Text { turn_heading(after_ties(turn - 1)).trim() }
+
+test heading_of {
+  1  => "== Turn 1 of 20, morning =="
+  6  => "== Turn 6 of 20, morning =="
+  7  => "== Turn 7 of 20, afternoon =="
+  12 => "== Turn 12 of 20, afternoon =="
+  13 => "== Turn 13 of 20, evening =="
+  16 => "== Turn 16 of 20, evening =="
+  17 => "== Turn 17 of 20, dusk =="
+  19 => "== Turn 19 of 20, dusk =="
+  20 => "== Turn 20 of 20, last light =="
+}
