@@ -49,6 +49,10 @@ fn Estimate.shares(self, farmer: Farmer, turns_left: Turns) -> [Share; spot_coun
 
 // The smallest purse that would win from this spot in the time that's left, or none if none would.
 pub fn Estimate.purse_needed(self, state: Game, farmer: Farmer, spot: Spot) -> Int? {
+  // Nobody is told to gather more carrots than there are.
+  claim if result is some(needed) { 0 <= needed <= state.purses.player + state.purses.computer }
+  claim (result == 0) == (spot == farmer.haystack)
+
   if spot == farmer.haystack { return 0 }
   needed = @shares(farmer, state.turns_left)[spot] * state.held() / whole + 1
   if needed <= state.held() { needed } else { none }
@@ -81,6 +85,13 @@ pub fn Estimate.worth(self, paths: Web, state: Game) -> Carrots {
 // than the computer holds is always enough, and that beside a haystack the whole game is at stake.
 pub fn Estimate.fair_price(self, paths: Web, state: Game) -> Int {
   require state.phase() == :bidding
+  claim 0 <= result <= state.purses.computer + 1
+
+  // With the game at stake, it's the least bid that's sure to lead, or else the whole purse.
+  claim if paths.leads(state.donkey, web.left_haystack)
+      or paths.leads(state.donkey, web.right_haystack) {
+    result == min(state.purses.computer + 1, state.purses.player)
+  }
 
   enough = state.purses.computer + 1
   if paths.exits(state.donkey).any(web.is_haystack) { return min(enough, state.purses.player) }

@@ -1,4 +1,6 @@
+import random
 import ./helpers { after_ties, bids, lead, road, web_of }
+import ./plain
 
 fn needs_along_road(state: Game, farmer: Farmer) -> List<Int?> {
   estimate = Estimate.new(road())
@@ -89,5 +91,65 @@ test "the estimate lies between the exact answers for winning and for losing eve
     most = harsh[spot].find(true) else 101
     expect least <= needed <= most
     expect most - least <= 12
+  }
+}
+
+// The game after each turn of a day that wanders until nightfall, with ties and lopsided purses.
+fn wander(paths: Web, seed: u32) -> List<Game> {
+  var rng = random.stream(seed, 1), state = Game.new(), day: List<Game> = [Game.new()]
+  while state.phase() == :bidding {
+    offers = bids(rng.below(state.purses.player + 1), rng.below(state.purses.computer + 1))
+    state.settle(if rng.chance(0.3) { bids(0, 0) } else { offers })
+    if state.leader is some(leader) {
+      junctions = paths.exits(state.donkey).filter(to => not web.is_haystack(to))
+      state.step(paths, leader, rng.choice(junctions) else panic("there's no junction nearby"))
+    }
+
+    day.push(state)
+  }
+
+  day
+}
+
+test "needs and prices match a plain version's, all day long" (seed: u32) {
+  paths = web_of(seed)
+  estimate = Estimate.new(paths)
+  needs = plain.Needs.new(paths)
+  day = wander(paths, seed)
+  expect day.size == 21
+  for state in day {
+    now = plain.Position {
+      donkey: state.donkey,
+      ours: state.purses.player,
+      his: state.purses.computer,
+      turns_left: state.turns_left,
+    }
+
+    for farmer in Farmer.all {
+      for spot in all_spots() {
+        expect estimate.purse_needed(state, farmer, spot) == needs.purse(now, farmer, spot)
+      }
+
+      // The computer goes by the surplus, which has to agree with what a hint would say.
+      needed = needs.purse(now, farmer, state.donkey) else 101
+      expect (estimate.surplus(state, farmer) > 0) == (state.purses.of(farmer) >= needed)
+    }
+
+    if now.turns_left > 0 {
+      expect estimate.worth(paths, state) == needs.worth(now)
+      expect estimate.fair_price(paths, state) == needs.price(now)
+    }
+  }
+}
+
+test "the two farmers are never both told that they can win" (seed: u32) {
+  paths = web_of(seed)
+  estimate = Estimate.new(paths)
+  for state in wander(paths, seed) {
+    for spot in all_spots() {
+      ours = estimate.purse_needed(state, :player, spot) else continue
+      his = estimate.purse_needed(state, :computer, spot) else continue
+      expect ours + his > state.purses.player + state.purses.computer
+    }
   }
 }

@@ -1,0 +1,82 @@
+// A slow, plain version of the estimate, written from README.md and NOTES.md for other tests to
+// compare with. It must share no code with the real one, or one slip would change both.
+import ./game { Farmer }
+import ./web { Spot, Web }
+
+pub const home: Spot = 7
+pub const rival_haystack: Spot = 11
+
+pub data Position { donkey: Spot = 9, ours: Int = 50, his: Int = 50, turns_left: Int = 20 }
+
+// The fraction of all carrots that each farmer has to exceed, by turns left and then by spot.
+// Twenty halvings are exact in a float.
+pub type Needs { paths: Web, ours: List<List<F64>>, his: List<List<F64>> }
+
+pub fn Needs.new(paths: Web) -> Needs {
+  Needs { paths, ours: fractions(paths, home), his: fractions(paths, rival_haystack) }
+}
+
+pub fn exits(paths: Web, from: Spot) -> List<Spot> {
+  var found = List<Spot>()
+  for to in 0..19 {
+    if paths.leads(from, to) { found.push(to) }
+  }
+
+  found
+}
+
+fn fractions(paths: Web, goal: Spot) -> List<List<F64>> {
+  var by_turns: List<List<F64>> = [List.filled_by(19, spot => if spot == goal { 0.0 } else { 1.0 })]
+  for turns in 0..20 {
+    var earlier = copy by_turns[turns]
+    for spot in 0..19 {
+      if spot == home or spot == rival_haystack { continue }
+      (best, worst) = extremes(paths, spot, by_turns[turns])
+      earlier[spot] = (best + worst) / 2.0
+    }
+
+    by_turns.push(earlier)
+  }
+
+  by_turns
+}
+
+fn extremes(paths: Web, from: Spot, later: [F64]) -> (F64, F64) {
+  var best = 1.0, worst = 0.0
+  for to in exits(paths, from) {
+    if later[to] < best { best = later[to] }
+    if later[to] > worst { worst = later[to] }
+  }
+
+  (best, worst)
+}
+
+// Tries each purse in turn, until one is enough.
+pub fn Needs.purse(self, now: Position, farmer: Farmer, spot: Spot) -> Int? {
+  fraction = if farmer == :player {
+    @ours[now.turns_left][spot]
+  } else {
+    @his[now.turns_left][spot]
+  }
+
+  if fraction == 0.0 { return 0 }
+  total = now.ours + now.his
+  for purse in 0..=total {
+    if F64(purse) > fraction * F64(total) { return purse }
+  }
+
+  none
+}
+
+// Half of the gap between the best and the worst step, for the farmer to whom that's more.
+pub fn Needs.worth(self, now: Position) -> Int {
+  (our_best, our_worst) = extremes(@paths, now.donkey, @ours[now.turns_left - 1])
+  (his_best, his_worst) = extremes(@paths, now.donkey, @his[now.turns_left - 1])
+  gap = max(our_worst - our_best, his_worst - his_best)
+  (gap / 2.0 * F64(now.ours + now.his)).floor().to_int() else panic("a gap is a number")
+}
+
+pub fn Needs.price(self, now: Position) -> Int {
+  is_at_stake = @paths.leads(now.donkey, home) or @paths.leads(now.donkey, rival_haystack)
+  min(if is_at_stake { now.ours } else { @worth(now) }, now.his + 1)
+}
