@@ -1,6 +1,7 @@
 // These tests run the real main on a simulated machine.
 import server/scenarios { becomes_true, run_command, start_command }
-import ./game { Carrots }
+import ./game { Carrots, Turns }
+import ./referee { Aside, Move, script_for }
 
 fn with_tool(scene: fn()) { scenarios.run(main, autostart: false, scene) }
 
@@ -173,5 +174,97 @@ test "matching every bid keeps the donkey still until nightfall" with scenarios 
     printed = transcript("--seed 2", input)
     expect printed.contains("You 30, Buridan 30, eaten 40.\n\nNight falls")
     expect not printed.contains("leads the donkey to")
+  })
+}
+
+// Plays the moves, expects just the lines that the referee does, and returns them.
+fn refereed(seed: u32, skill: Skill, moves: [Move], max_lines: Int = 1000) -> Text {
+  script = script_for(seed, skill, moves, max_lines)
+  printed = transcript("--seed {seed} --rival {skill.name}", script.input)
+  expect printed.split('\n').list() == script.output.split('\n').list()
+  printed
+}
+
+fn ties(count: Int, aside: Aside? = none) -> List<Move> {
+  List.filled(count, Move { bid: :matching, aside })
+}
+
+// Random moves soon end a game, so it opens with some ties to reach the later turns too.
+test "a whole game prints just what the referee expects" (
+  seed: u32,
+  skill: Skill,
+  opening_ties: Turns,
+  moves: [Move; 20],
+) with scenarios {
+  with_tool(() => {
+    _ = refereed(seed, skill, ties(opening_ties) + moves[opening_ties..])
+  })
+}
+
+test "on every turn, the donkey takes the step that was typed" with scenarios {
+  with_tool(() => {
+    turn = each(1..=20)
+    printed =
+      refereed(2, :dozy, ties(turn - 1) + [Move { bid: :just_over, step: :exit(each(0, 3)) }])
+    expect printed.contains("You pay him")
+  })
+}
+
+test "asides on every turn leave the game as it was" with scenarios {
+  with_tool(() => {
+    aside = each(Aside.all)
+    moves = ties(16, aside) + List.filled(4, Move { bid: :just_over, step: :exit(0), aside })
+    expect refereed(2, :dozy, moves).contains("Turn 20 of 20")
+  })
+}
+
+test "each skill plays its own game, and dozy is the default" with scenarios {
+  with_tool(() => {
+    bids_by_skill = Skill.all.map(skill => computer_bids(refereed(2, skill, ties(6))))
+    expect Set.of(bids_by_skill).size == 3
+
+    script = script_for(2, :dozy, ties(6))
+    expect transcript("--seed 2", script.input) == script.output
+  })
+}
+
+test "a player with an empty purse still ties, and still bids on the last turn" with scenarios {
+  with_tool(() => {
+    all_in = [Move { bid: :exactly(100) }]
+    expect refereed(2, :dozy, ties(15) + all_in + ties(4)).contains("eats one of his carrots.")
+
+    printed = refereed(2, :dozy, ties(18) + all_in + ties(1))
+    expect printed.contains("(0 to 0)\nYou bid 0, and Buridan bid")
+    expect printed.contains("It's a draw.")
+  })
+}
+
+test "the bid that ends the game isn't overpaid, unless the player leaves before stepping"
+    with scenarios {
+  with_tool(() => {
+    moves = ties(19) + [Move { bid: :exactly(31) }]
+    expect refereed(2, :dozy, moves).ends_with("You never overpaid.\n")
+    expect refereed(2, :dozy, moves, max_lines: 20)
+      .ends_with("You overpaid by 31 carrots, on turn 20 at I.\n")
+  })
+}
+
+test "a careful player can win, and the last bid can then be a whole purse" with scenarios {
+  with_tool(() => {
+    careful = List.filled(20, Move { bid: :careful, aside: :hint })
+    won = refereed(3, :dozy, careful)
+    expect won.contains("You win!")
+
+    last_turn = computer_bids(won).size
+    lavish = refereed(3, :dozy, careful[..last_turn - 1] + [Move { bid: :exactly(100) }])
+    expect lavish.contains("You win!") and lavish.ends_with("You never overpaid.\n")
+  })
+}
+
+test "quit and the end of input leave in the same way, at any prompt" with scenarios {
+  with_tool(() => {
+    moves = List.filled(3, Move { bid: :just_over, step: :exit(0), aside: :refused })
+    script = script_for(2, :dozy, moves, max_lines: each(0..8))
+    expect transcript("--seed 2", script.input + each("", " Quit \n0\n")) == script.output
   })
 }

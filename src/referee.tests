@@ -1,0 +1,207 @@
+// Plays a game on paper, to work out what to type and every line that the program should print.
+//
+// It keeps its own books, and has its own wording and estimate. It only borrows what has tests of
+// its own: the web, the computer's choices, the help, the turn's heading and the two drawings.
+import random
+import ./chart
+import ./estimate { Estimate }
+import ./game { Carrots, Game }
+import ./helpers { bids }
+import ./map
+import ./plain { Needs, Position, home, rival_haystack }
+import ./rival { Rival, Skill }
+import ./web { Spot, Web }
+import ./words
+
+// The player on paper can see the sealed bid, so ties and long games are easy to reach. A bid that
+// they can't afford becomes their whole purse.
+pub type Bid = matching | just_over | just_under | careful | exactly(Carrots)
+
+// A spot has at most six exits, and the count wraps around.
+pub type ExitNumber = Int where 0 <= it < 6
+pub type Step = cheapest | exit(ExitNumber)
+
+// Something to type before the real answer.
+pub type Aside = hint | help | blank | refused
+
+pub data Move { bid: Bid, step: Step = :cheapest, aside: Aside? = none }
+
+pub data Script { input: Text, output: Text }
+
+type Left {}
+
+type Referee {
+  paths: Web,
+  needs: Needs,
+  rival: Rival,
+  rng: random.Rng,
+  lines_left: Int,
+  now: Position = Position {},
+
+  // This is only kept to show to the computer and to head a turn.
+  shadow: Game = Game.new(),
+  turns: List<chart.Turn> = [],
+  script: Script = Script { input: "", output: "" },
+}
+
+// The input ends after `max_lines`, or when the moves run out.
+pub fn script_for(seed: u32, skill: Skill, moves: [Move], max_lines: Int = 1000) -> Script {
+  var rng = random.new(seed)
+  paths = web.generate(edit rng)
+  rival = Rival.new(paths, Estimate.new(paths), skill)
+  var referee = Referee { paths, needs: Needs.new(paths), rival, rng, lines_left: max_lines }
+
+  referee.say("THE UNDECIDED DONKEY\nWeb {seed}. Buridan looks {skill.name} today.\n\n{words.help}")
+  var is_over = true
+  referee.play(moves) catch Left(_) {
+    is_over = false
+    referee.say("\nYou leave the donkey to its thoughts.")
+  }
+
+  if not referee.turns.is_empty() { referee.say("\n{chart.draw(referee.turns, is_over)}") }
+  referee.script
+}
+
+fn Referee.play(edit self, moves: [Move]) {
+  for turn in 0..20 {
+    if turn == moves.size { @lines_left = 0 }
+    @play_turn(moves.get(turn) else Move { bid: :matching })
+    if @now.donkey == home or @now.donkey == rival_haystack { break }
+  }
+
+  @show_scene()
+  @say(
+    if @now.donkey == home {
+      "\nThe donkey has decided: it was your hay all along. You win!"
+    } else if @now.donkey == rival_haystack {
+      "\nThe donkey buries its nose in Buridan's hay. Buridan wins."
+    } else {
+      "\nNight falls, and the donkey dozes off, still undecided. It's a draw."
+    }
+  )
+}
+
+fn Referee.play_turn(edit self, move: Move) {
+  his = @rival.choose_bid(@shadow, edit @rng)
+  @say(words.turn_heading(@shadow))
+  @show_scene()
+  ours = @bid_against(his, move)
+
+  needed = @needs.purse(@now, :player, @now.donkey)
+  price = @needs.price(@now)
+  @turns.push(chart.Turn {
+    donkey: @now.donkey,
+    held: @now.ours,
+    needed,
+    price,
+    bids: bids(ours, his),
+  })
+
+  @shadow.settle(bids(ours, his))
+  @now.turns_left -= 1
+  @say("You bid {ours}, and Buridan bid {his}.")
+
+  if ours > his {
+    @now.ours -= ours
+    @now.his += ours
+    @say("You pay him {carrots(ours)}.")
+    @now.donkey = @choose_exit(move)
+    @shadow.step(@paths, :player, @now.donkey)
+  } else if his > ours {
+    @now.his -= his
+    @now.ours += his
+    @now.donkey = @rival.choose_step(@shadow, :computer)
+    @shadow.step(@paths, :computer, @now.donkey)
+    @say("He pays you {carrots(his)}.\nBuridan leads the donkey to {map.name(@now.donkey)}.")
+  } else {
+    meal = match (@now.ours, @now.his) {
+      (0, _) => "one of his carrots"
+      (_, 0) => "one of your carrots"
+      else => "a carrot from each"
+    }
+
+    if @now.ours > 0 { @now.ours -= 1 }
+    if @now.his > 0 { @now.his -= 1 }
+    @say("The donkey stands still, and eats {meal}.")
+  }
+}
+
+fn Referee.bid_against(edit self, his: Int, move: Move) -> Int {
+  price = @needs.price(@now)
+  wish = match move.bid {
+    :matching => his
+    :just_over => his + 1
+    :just_under => his - 1
+    :careful => min(his + 1, price)
+    :exactly(bid) => bid
+  }
+
+  bid = wish.clamp(0, @now.ours)
+  prompt = "Buridan has sealed his bid. What's yours? (0 to {@now.ours})"
+  refusal = "You hold {carrots(@now.ours)}. Bid a whole number from 0 to {@now.ours}."
+  advice = "This step is worth up to {carrots(price)}."
+  if move.aside is some(aside) { @digress(aside, prompt, advice, "{@now.ours + 1}", refusal) }
+  @answer(prompt, "{bid}")
+  bid
+}
+
+fn Referee.choose_exit(edit self, move: Move) -> Spot {
+  exits = plain.exits(@paths, @now.donkey)
+  chosen = match move.step {
+    :exit(number) => exits[number % exits.size]
+    :cheapest =>
+      exits.min_by(to => @needs.purse(@now, :player, to) else 101) else panic("there's no exit")
+  }
+
+  here = map.name(@now.donkey)
+  prompt = "Where do you lead the donkey? ({exits.map(to => map.name(to)).join(", ")})"
+  advice = "You'd need {exits.map(to => "{@need_at(to)} at {map.name(to)}").join(", ")}."
+  if move.aside is some(aside) {
+    @digress(aside, prompt, advice, here, "No path leads there from {here}.")
+  }
+
+  @answer(prompt, map.name(chosen))
+  chosen
+}
+
+fn Referee.digress(edit self, aside: Aside, prompt: Str, advice: Str, wrong: Str, refusal: Str) {
+  match aside {
+    :blank => @answer(prompt, " ")
+    :help => {
+      @answer(prompt, "?")
+      @say("\n{words.help}\n")
+    }
+    :refused => {
+      @answer(prompt, wrong)
+      @say(refusal)
+    }
+    :hint => {
+      @answer(prompt, "Hint")
+      @say("\nThe purse that you need to win by nightfall, roughly (x is out of reach):\n")
+      @say(map.draw_labeled(@paths, @now.donkey, spot => @need_at(spot)))
+      @say("\nYou hold {@now.ours}. {advice}")
+    }
+  }
+}
+
+fn Referee.need_at(self, spot: Spot) -> Text {
+  if @needs.purse(@now, :player, spot) is some(needed) { "{needed}" } else { "x" }
+}
+
+fn Referee.show_scene(edit self) {
+  @say("\n{map.draw(@paths, @now.donkey)}\n")
+  @say("Carrots: You {@now.ours}, Buridan {@now.his}, eaten {100 - @now.ours - @now.his}.")
+}
+
+fn Referee.answer(edit self, prompt: Str, line: Str) {
+  @say(prompt)
+  if @lines_left <= 0 { fail Left {} }
+  @lines_left -= 1
+  @script.input += "{line}\n"
+}
+
+fn Referee.say(edit self, text: Str) { @script.output += "{text}\n" }
+
+fn carrots(count: Int) -> Text {
+  if count == 1 { "1 carrot" } else { "{count} carrots" }
+}
