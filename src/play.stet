@@ -47,15 +47,8 @@ fn Session.play_day(edit self) {
   loop {
     match @state.phase() {
       :bidding => @hold_auction()
-      :stepping(:player) => {
-        to = @ask_step()
-        @state.step(@paths, :player, to) catch _ { panic("the player chose among the exits") }
-      }
-      :stepping(:computer) => {
-        to = @rival.choose_step(@state, :computer)
-        @state.step(@paths, :computer, to) catch _ { panic("the computer chose among the exits") }
-        Console.print(words.computer_step(to))
-      }
+      :stepping(:player) => @take_players_step()
+      :stepping(:computer) => @take_computers_step()
       :over(ending) => return @announce(ending)
     }
   }
@@ -97,7 +90,55 @@ fn Session.open_bids(edit self, bids: Amounts) {
   Console.print(words.opened_bids(bids, before, @state))
 }
 
+fn Session.take_players_step(edit self) {
+  require @state.phase() == :stepping(:player)
+
+  // The donkey goes to the spot that the player named, and nowhere else.
+  claim Game.step never failed
+  claim if succeeds {
+    last Session.ask returned answer and names(answer, @state.donkey)
+  }
+
+  claim if fails { @state == old @state }
+
+  to = @ask_step()
+  @state.step(@paths, :player, to) catch _ { panic("the player chose among the exits") }
+}
+
+fn Session.take_computers_step(edit self) {
+  require @state.phase() == :stepping(:computer)
+
+  to = @rival.choose_step(@state, :computer)
+  @state.step(@paths, :computer, to) catch _ { panic("the computer chose among the exits") }
+  Console.print(words.computer_step(to))
+}
+
+spec fn names(answer: Str, spot: Spot) -> Bool { answer.equals_no_case_ascii(map.name(spot)) }
+
+// Only the input has moved on. That covers the random numbers, which decide the computer's bids.
+spec fn Session.is_unchanged_from(self, earlier: Session) -> Bool {
+  @state == earlier.state
+    and identical(@rng, earlier.rng)
+    and identical(@turns, earlier.turns)
+    and identical(@rival, earlier.rival)
+    and identical(@paths, earlier.paths)
+    and identical(@estimate, earlier.estimate)
+}
+
 fn Session.ask_bid(edit self) -> Carrots {
+  claim @is_unchanged_from(old self)
+
+  // The bid is the number that was typed, and only one that the player can't afford is refused.
+  claim if succeeds {
+    last Session.ask returned answer and answer.to_int() == result
+  }
+
+  claim before Session.ask {
+    every Session.ask returned answer {
+      not (answer.to_int() is some(bid) and 0 <= bid <= old @state.purses.player)
+    }
+  }
+
   loop {
     answer = @ask(words.bid_prompt(@state))
     if answer.to_int() is some(bid) and @state.can_afford(:player, bid) { return bid }
@@ -106,6 +147,8 @@ fn Session.ask_bid(edit self) -> Carrots {
 }
 
 fn Session.ask_step(edit self) -> Spot {
+  claim @is_unchanged_from(old self)
+
   exits = @paths.exits(@state.donkey)
   loop {
     answer = @ask(words.step_prompt(exits))
@@ -116,6 +159,9 @@ fn Session.ask_step(edit self) -> Spot {
 
 // Returns the first line that's neither blank nor a command.
 fn Session.ask(edit self, prompt: Str) -> Text {
+  // Hints, help and blank lines are free.
+  claim @is_unchanged_from(old self)
+
   loop {
     Console.print(prompt)
     line = @input.read_line() else fail Quit {}
