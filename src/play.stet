@@ -44,6 +44,12 @@ pub fn run(seed: u32, skill: Skill) {
 }
 
 fn Session.play_day(edit self) {
+  // The claims of an auction rely on these: it has the only sealed bid, and the only way to show
+  // it.
+  claim never uses Rival.choose_bid except [Session.hold_auction]
+  claim never uses Stdout except [Console.print]
+  claim never uses Log
+
   loop {
     match @state.phase() {
       :bidding => @hold_auction()
@@ -63,6 +69,17 @@ fn Session.hold_auction(edit self) {
   claim before Session.open_bids(_, bids) { last Rival.choose_bid returned bids.computer }
   claim before Session.open_bids(_, bids) { last Session.ask_bid returned bids.player }
 
+  // It chooses once, from the game as it stands. Nothing else draws a random number.
+  claim Rival.choose_bid.calls.size == 1
+  claim before Rival.choose_bid(chooser, state, rng) {
+    identical(chooser, old @rival) and state == old @state and identical(rng, old @rng)
+  }
+
+  claim any Rival.choose_bid(_, _, rng) returned _ { identical(@rng, rng) }
+
+  // Its bid stays secret until the player has made theirs.
+  claim before Console.print(text) { Session.ask_bid returned _ or is_public(old self, text) }
+
   // Both bids are always affordable, so each auction that the player answers uses up a turn.
   claim Game.settle never failed
   claim if succeeds { @state.turns_left == old @state.turns_left - 1 }
@@ -72,6 +89,17 @@ fn Session.hold_auction(edit self) {
   Console.print(words.scene(@paths, @state))
   bid = @ask_bid()
   @open_bids(Amounts { player: bid, computer: sealed })
+}
+
+// What may be printed while a bid is sealed. None of it is worked out from that bid, or from the
+// random numbers that chose it.
+spec fn is_public(session: Session, text: Str) -> Bool {
+  text == words.turn_heading(session.state)
+    or text == words.scene(session.paths, session.state)
+    or text == words.bid_prompt(session.state)
+    or text == words.bad_bid(session.state)
+    or text == words.hint(session.paths, session.estimate, session.state)
+    or text == words.help_again
 }
 
 fn Session.open_bids(edit self, bids: Amounts) {
@@ -100,6 +128,7 @@ fn Session.take_players_step(edit self) {
   }
 
   claim if fails { @state == old @state }
+  claim identical(@rng, old @rng)
 
   to = @ask_step()
   @state.step(@paths, :player, to) catch _ { panic("the player chose among the exits") }
@@ -107,6 +136,7 @@ fn Session.take_players_step(edit self) {
 
 fn Session.take_computers_step(edit self) {
   require @state.phase() == :stepping(:computer)
+  claim identical(@rng, old @rng)
 
   to = @rival.choose_step(@state, :computer)
   @state.step(@paths, :computer, to) catch _ { panic("the computer chose among the exits") }
@@ -169,7 +199,7 @@ fn Session.ask(edit self, prompt: Str) -> Text {
     match answer {
       "quit" => fail Quit {}
       "hint" => Console.print(words.hint(@paths, @estimate, @state))
-      "help" | "?" => Console.print("\n{words.help}\n")
+      "help" | "?" => Console.print(words.help_again)
       "" => {}
       else => return answer
     }

@@ -18,6 +18,8 @@ pub const help = """
   this again, or quit to leave.
   """
 
+pub const help_again = "\n{help}\n"
+
 pub fn title(seed: u32, skill: Skill) -> Text {
   "THE UNDECIDED DONKEY\nWeb {seed}. Buridan looks {skill.name} today.\n"
 }
