@@ -21,8 +21,13 @@ type Session {
   state: Game,
   turns: List<chart.Turn> = [],
 }
+  // The chart has a row for each turn that was played.
+  claim @turns.size + @state.turns_left == game.turns_in_a_day
 
 pub fn run(seed: u32, skill: Skill) {
+  // The chart is told that the game is over just when it was played to its end.
+  claim before chart.draw(_, is_over) { is_over == Session.play_day returned _ }
+
   var rng = random.new(seed)
   paths = web.generate(edit rng)
   needs = Estimate.new(paths)
@@ -49,6 +54,15 @@ fn Session.play_day(edit self) {
   claim never uses Rival.choose_bid except [Session.hold_auction]
   claim never uses Stdout except [Console.print]
   claim never uses Log
+
+  // Unless the player leaves, the game is played to its end, and that ending is the one announced.
+  claim succeeds == (@state.phase() is :over(_))
+  claim if succeeds {
+    any Session.announce(_, ending) returned _ { @state.phase() == :over(ending) }
+  }
+
+  // Nightfall ends any stalemate.
+  claim Session.hold_auction.calls.size <= old @state.turns_left
 
   loop {
     match @state.phase() {
@@ -104,6 +118,16 @@ spec fn is_public(session: Session, text: Str) -> Bool {
 
 fn Session.open_bids(edit self, bids: Amounts) {
   claim before Game.settle(_, settled) { settled == bids }
+
+  // The chart gets the player's own figures, as they were before the bids were opened.
+  spec asked = old @state
+  claim @turns.size == old @turns.size + 1 and @turns[..old @turns.size] == old @turns
+  claim @turns.last() is some(turn)
+    and turn.donkey == asked.donkey
+    and turn.held == asked.purses.player
+    and turn.needed == @estimate.purse_needed(asked, :player, asked.donkey)
+    and turn.price == @estimate.fair_price(@paths, asked)
+    and turn.bids == bids
 
   before = @state
   @turns.push(chart.Turn {
