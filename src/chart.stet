@@ -12,12 +12,40 @@ const bar_width = 30
 
 // Carrots are no use once the game is over, so nothing paid on the deciding turn is too much.
 fn overpayment(turn: Turn, ended_the_game: Bool) -> Int {
+  // Nobody is blamed for carrots that they didn't pay.
+  claim if turn.price >= 0 { 0 <= result <= turn.bids.player }
+  claim if turn.bids.player <= turn.bids.computer { result == 0 }
+
   if ended_the_game or turn.bids.highest() != :player { return 0 }
   max(turn.bids.player - turn.price, 0)
 }
 
+// What overpaying is, by NOTES.md.
+spec fn paid_too_much(turns: [Turn], at: Int, is_over: Bool) -> Int {
+  turn = turns.get(at) else return 0
+  is_deciding = is_over and at + 1 == turns.size
+  if turn.bids.player > turn.bids.computer and turn.bids.player > turn.price and not is_deciding {
+    turn.bids.player - turn.price
+  } else {
+    0
+  }
+}
+
 pub fn draw(turns: [Turn], is_over: Bool) -> Text {
   require not turns.is_empty()
+
+  // Each row is drawn from its own turn, and the verdict goes by the same amounts.
+  claim row.calls.size == turns.size
+  claim before row(number, turn, excess, _) {
+    number == row.calls.size + 1
+      and turns.get(number - 1) == turn
+      and excess == paid_too_much(turns, number - 1, is_over)
+  }
+
+  claim before verdict(_, amounts) {
+    amounts.size == turns.size
+      and every at in 0..turns.size { amounts[at] == paid_too_much(turns, at, is_over) }
+  }
 
   excesses =
     List.filled_by(turns.size, at => { overpayment(turns[at], is_over and at == turns.size - 1) })

@@ -53,3 +53,56 @@ test "a row fits the screen, and is marked just when too much was paid" (
   expect lines.all(line => line.size <= 80)
   expect lines[3].has('#') == (ours > his and ours > price)
 }
+
+data Sample { held: Carrots, needed: Carrots?, price: Carrots, bids: Amounts }
+type Day = List<Sample> where 1 <= it.size <= 20
+
+test "every row and the verdict agree with the turns" (day: Day, is_over: Bool) {
+  turns = day.map(sample => Turn {
+    donkey: 4,
+    held: sample.held,
+    needed: sample.needed.map(needed => Int(needed)),
+    price: sample.price,
+    bids: sample.bids,
+  })
+
+  lines = draw(turns, is_over).lines()
+  expect lines.size == turns.size + 7 and lines.all(line => line.size <= 80)
+  (_, some(legend)) = lines[turns.size + 5].cut_text("Each mark is ") else panic("there's no scale")
+  scale = legend.cut(' ').0.to_int() else panic("the scale isn't a number")
+
+  var total = 0, worst = 0, worst_turn = 0
+  for at, turn in turns {
+    row = lines[at + 3]
+    (ours, his) = (turn.bids.player, turn.bids.computer)
+    need = if turn.needed is some(needed) { "{needed}" } else { "x" }
+    expect row.words().list()[..7].join(" ")
+      == "{at + 1} E {turn.held} {need} {his} {ours} {turn.price}"
+
+    counts = ours > his and ours > turn.price and not (is_over and at == turns.size - 1)
+    excess = if counts { ours - turn.price } else { 0 }
+    expect row.cut('+').1 == if counts { "{excess}"[..] } else { none }
+    expect row.ends_with(" tie") == (ours == his)
+
+    // A bar is as long as its bid, rounded up.
+    marks = if ours > his { row.count("=") + row.count("#") } else { row.count(".") }
+    expect (marks - 1) * scale < ours <= marks * scale
+    expect (row.count("#") - 1) * scale < excess <= row.count("#") * scale
+
+    total += excess
+    if excess > worst {
+      worst = excess
+      worst_turn = at + 1
+    }
+  }
+
+  said = lines[turns.size + 6]
+  if total == 0 {
+    has_paid = turns.any(turn => turn.bids.player > turn.bids.computer)
+    expect said == if has_paid { "You never overpaid." } else { "You never paid for a step." }
+  } else {
+    expect said.starts_with("You overpaid by {total.with_commas()} carrot")
+    expect said.ends_with(", on turn {worst_turn} at E.")
+    expect said.contains("in all. The worst was {worst},") == (worst < total)
+  }
+}
