@@ -15,6 +15,17 @@ Options is cli.Cli { rival as "--rival", seed as "--seed NUMBER" }
 const fresh_seeds = 1_000_000
 
 fn main() -> u8 {
+  // The game is played with the skill and any seed that were asked for.
+  claim before play.run(played_seed, skill) {
+    any cli.read<Options>(_, _, _, _, _) returned asked {
+      skill == asked.rival and (asked.seed is none or asked.seed == played_seed)
+    }
+  }
+
+  claim if play.run called {
+    result == if play.run returned _ { 0 } else { 1 }
+  }
+
   options = cli.read<Options>("donkey") catch e { return cli.report(e) }
   seed = options.seed else u32(Random.below(fresh_seeds))
   play.run(seed, options.rival) catch e { return io.report(1, "donkey: {e}") }

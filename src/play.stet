@@ -25,6 +25,9 @@ type Session {
   claim @turns.size + @state.turns_left == game.turns_in_a_day
 
 pub fn run(seed: u32, skill: Skill) {
+  // Every bid of the computer's is made with the skill that was asked for.
+  claim before Rival.choose_bid(chooser, _, _) { chooser.skill == skill }
+
   // The chart is told that the game is over just when it was played to its end.
   claim before chart.draw(_, is_over) { is_over == Session.play_day returned _ }
 

@@ -17,7 +17,7 @@ pub table Skill | slack: Int {
 const bonus_for_enough = 2
 const bonus_for_haystack = 1000
 
-pub type Rival { paths: Web, estimate: Estimate, skill: Skill }
+pub type Rival { paths: Web, estimate: Estimate, pub readonly skill: Skill }
 
 pub fn Rival.new(paths: Web, estimate: Estimate, skill: Skill) -> Rival {
   Rival { paths, estimate, skill }

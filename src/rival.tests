@@ -16,6 +16,12 @@ test "it varies its bid around what the step is worth" {
   expect likely_bids(Game.new(), :shrewd) == [23, 24, 25, 26]
 }
 
+test "the poorer its skill, the further its bid strays" {
+  // These have 3 and 10 carrots more slack than shrewd, on each side.
+  expect likely_bids(Game.new(), :canny) == List.filled_by(10, at => 20 + at)
+  expect likely_bids(Game.new(), :dozy) == List.filled_by(24, at => 13 + at)
+}
+
 test "it never misses a sure win" {
   var state = Game.new()
   lead(edit state, bids(0, 1), 10)

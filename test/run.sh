@@ -19,3 +19,10 @@ cmp first second
 { head -c 20000000 /dev/zero | tr '\0' 9; printf '\n\377\376\n15\r\n'; } | "$PROGRAM" --seed 2 > out
 [ "$(grep -c 'Bid a whole number' out)" = 2 ]
 grep -qF 'You bid 15,' out
+
+# Input that can't be read is an error, and not a way to quit.
+status=0
+"$PROGRAM" --seed 2 < . > out 2> errors || status=$?
+[ "$status" = 1 ]
+grep -q '^donkey: ' errors
+[ "$(grep -c 'You leave the donkey' out)" = 0 ]
