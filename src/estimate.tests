@@ -1,5 +1,4 @@
-import random
-import ./helpers { after_ties, bids, lead, road, web_of }
+import ./helpers { after_ties, bids, lead, road, wander, web_of }
 import ./plain
 
 fn needs_along_road(state: Game, farmer: Farmer) -> List<Int?> {
@@ -92,23 +91,6 @@ test "the estimate lies between the exact answers for winning and for losing eve
     expect least <= needed <= most
     expect most - least <= 12
   }
-}
-
-// The game after each turn of a day that wanders until nightfall, with ties and lopsided purses.
-fn wander(paths: Web, seed: u32) -> List<Game> {
-  var rng = random.stream(seed, 1), state = Game.new(), day: List<Game> = [Game.new()]
-  while state.phase() == :bidding {
-    offers = bids(rng.below(state.purses.player + 1), rng.below(state.purses.computer + 1))
-    state.settle(if rng.chance(0.3) { bids(0, 0) } else { offers })
-    if state.leader is some(leader) {
-      junctions = paths.exits(state.donkey).filter(to => not web.is_haystack(to))
-      state.step(paths, leader, rng.choice(junctions) else panic("there's no junction nearby"))
-    }
-
-    day.push(state)
-  }
-
-  day
 }
 
 test "needs and prices match a plain version's, all day long" (seed: u32) {

@@ -23,3 +23,20 @@ pub fn lead(edit state: Game, offers: Amounts, to: Spot) {
   state.settle(offers)
   state.step(road(), state.leader else panic("the bids were equal"), to)
 }
+
+// The game after each turn of a day that wanders until nightfall, with ties and lopsided purses.
+pub fn wander(paths: Web, seed: u32) -> List<Game> {
+  var rng = random.stream(seed, 1), state = Game.new(), day: List<Game> = [Game.new()]
+  while state.phase() == :bidding {
+    offers = bids(rng.below(state.purses.player + 1), rng.below(state.purses.computer + 1))
+    state.settle(if rng.chance(0.3) { bids(0, 0) } else { offers })
+    if state.leader is some(leader) {
+      junctions = paths.exits(state.donkey).filter(to => not web.is_haystack(to))
+      state.step(paths, leader, rng.choice(junctions) else panic("there's no junction nearby"))
+    }
+
+    day.push(state)
+  }
+
+  day
+}

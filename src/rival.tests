@@ -1,6 +1,6 @@
 import random
 import ./game { Ending }
-import ./helpers { bids, lead, road, web_of }
+import ./helpers { bids, lead, road, wander, web_of }
 
 fn rival_on(paths: Web, skill: Skill) -> Rival { Rival.new(paths, Estimate.new(paths), skill) }
 
@@ -41,6 +41,29 @@ test "it steps toward its own haystack" {
   var state = Game.new()
   state.settle(bids(0, 20))
   expect rival_on(road(), each(Skill.all)).choose_step(state, :computer) == 10
+}
+
+test "on any web and any turn, it takes a sure win and stops a loss that it can" (
+  seed: u32,
+  skill: Skill,
+) {
+  paths = web_of(seed)
+  rival = rival_on(paths, skill)
+  var rng = random.new(seed)
+  for state in wander(paths, seed).filter(state => state.phase() == :bidding) {
+    (ours, his) = (state.purses.player, state.purses.computer)
+    can_win = paths.leads(state.donkey, web.right_haystack)
+    if can_win and his > ours { expect rival.choose_bid(state, edit rng) > ours }
+    if paths.leads(state.donkey, web.left_haystack) and his >= ours {
+      expect rival.choose_bid(state, edit rng) >= ours
+    }
+
+    if his == 0 { continue }
+    var leading = copy state
+    leading.settle(bids(0, 1))
+    to = rival.choose_step(leading, :computer)
+    expect to != web.left_haystack and (to == web.right_haystack) == can_win
+  }
 }
 
 // The ways that a player might bid.
