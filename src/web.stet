@@ -36,6 +36,10 @@ pub fn is_haystack(spot: Spot) -> Bool { spot == left_haystack or spot == right_
 // Where a spot lands when the web is turned halfway around, which swaps the haystacks.
 pub fn opposite(spot: Spot) -> Spot { spot_count - 1 - spot }
 
+// A web's symmetry is only fair if the turn swaps the farmers' goals, and keeps the start.
+claim opposite(left_haystack) == right_haystack and opposite(center) == center
+claim every spot: Spot { opposite(opposite(spot)) == spot }
+
 pub type Web { has_path: [[Bool; spot_count]; spot_count] }
   // Whatever path one farmer has, the other has its twin.
   claim every from: Spot, to: Spot {
@@ -44,7 +48,17 @@ pub type Web { has_path: [[Bool; spot_count]; spot_count] }
 
 pub fn Web.leads(self, from: Spot, to: Spot) -> Bool { @has_path[from][to] }
 
-pub fn Web.exits(self, from: Spot) -> List<Spot> { all_spots().filter(to => @leads(from, to)) }
+pub fn Web.exits(self, from: Spot) -> List<Spot> {
+  // A farmer is offered every path that there is, and no other.
+  claim every to: Spot { result.has(to) == @leads(from, to) }
+
+  all_spots().filter(to => @leads(from, to))
+}
+
+// The same symmetry, in the steps that the rules of play allow.
+pub proof fn favors_neither(web: Web, from: Spot, to: Spot) {
+  claim web.leads(from, to) == web.leads(opposite(from), opposite(to))
+}
 
 // Returns a web with these one-way paths and their twins.
 pub fn with_paths(paths: [(Spot, Spot)]) -> Web {
