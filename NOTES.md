@@ -8,15 +8,16 @@ SPEC.md leaves these open, so each was decided here.
 - **Who wins at nightfall?** Nobody. It's a draw, wherever the donkey stands and whoever is richer.
 - **What is overpaying?** Winning a bid for more than the step was worth by the computer's estimate,
   however much the computer bid. The turn that ends the game never counts, since carrots are no use
-  after it.
+  after it. That includes the last turn of a draw, but not a turn that you pay for and then leave
+  without stepping.
 
 ## Rules that must always hold
 1. The carrots that we hold and the carrots that were eaten add up to the starting supply.
 2. Nobody bids more than they hold.
 3. The higher bidder pays their bid to the other, and chooses one step along a path.
 4. On a tie the donkey stays put, and eats a carrot from each of us.
-5. Nightfall ends any stalemate.
-6. The computer chooses its bid before seeing mine.
+5. Nightfall ends any stalemate, and never comes early.
+6. The computer chooses its bid before seeing mine, and I don't see its bid before making mine.
 7. The donkey starts equally drawn to both haystacks: the web favors neither of us.
 
 ## Other rules
@@ -24,7 +25,7 @@ SPEC.md leaves these open, so each was decided here.
 - A step that's bought on the last turn is still taken, and can win.
 - The donkey at a haystack wins for its owner, whoever led it there.
 - A bid or a step that isn't allowed is asked for again, and costs nothing. Answers ignore case and
-  the spaces around them, and a blank line repeats the prompt.
+  the spaces around them, and a blank line repeats the prompt. `?` means `help`.
 - The end of input counts as `quit`. Leaving early still shows the chart, if any bids were opened.
 - A step's worth is rounded down, and is never more than the computer's purse and one carrot. Beside
   a haystack the game is at stake, so the step is worth that much, or all that you hold if it's less.

@@ -37,23 +37,54 @@ enough to win.
 
 ## What's proved
 
+The rules of play:
+
 - The carrots held and the carrots eaten always add up to 100.
 - A pair of bids is accepted exactly when it's time to bid and both farmers can afford theirs. The
   computer never bids more than it holds.
 - The higher bidder pays their own bid to the other, and only they may move the donkey: one step,
   along a path. On a tie it stays put, and each purse that isn't empty loses one carrot.
-- Every auction uses up one of the 20 turns, and there's no bidding after the last. A farmer wins
-  only with the donkey at their own haystack.
-- In each auction, the computer's bid is chosen before you're asked for yours, and that's the bid
-  that is opened.
-- The purses start equal, and every web's paths are the same when it's turned halfway around.
+- The game goes on, whatever is in the purses, until the donkey is at a haystack or all 20 turns are
+  used. There's never a 21st auction, and a step that was paid for is still taken. A farmer wins
+  just when the donkey is at their own haystack.
+- The purses start equal, and every web's paths are the same when it's turned halfway around, which
+  swaps the haystacks and keeps the start.
+
+The game at the terminal:
+
+- In each auction the computer chooses once, before you're asked, with the skill that `--rival`
+  named. That's the bid that is opened.
+- While its bid is sealed, all that's printed is the heading, the map and purses, the prompt, a
+  refusal, a hint or the help. None of those is worked out from that bid or from the random numbers.
+- Your bid is the first number that you answer and can afford. When you lead, the donkey goes to the
+  spot that you named.
+- Hints, help, blank lines and refused answers change nothing in the game, and draw no random
+  numbers.
+- Each turn is recorded for the chart with your own purse, need and price from before the bids were
+  opened. The chart counts just what you paid above that price, and leaves out the last turn just
+  when the game was played to its end.
+- The purse that you're told you need is never more than the carrots in play. A price is never more
+  than it takes to outbid the computer.
+
+## Where the proofs stop
+
+They're about the values that the program passes along, and not about how it words them. They take
+the estimate's figures as given, apart from those two limits. They don't show that the program never
+stops with an error, or that the search for a web ends.
+
+Each new web is checked as it's made, and laid again unless it's playable: the donkey starts three
+steps from each haystack, and every junction offers a choice and leads to both. That check is only
+tested.
 
 ## What's only tested
 
-- Reading your answers, and all that's printed. Whole games are checked against separate books of
-  the carrots, and replayed to see that changing your bid doesn't change the computer's.
-- That a web is playable: the donkey starts three steps from each haystack, and every junction
-  offers a choice and leads to both.
-- The estimate, which is compared with a search of every bid. It leaves out ties, so a purse that
-  it calls enough is no promise of a win.
-- How well the computer plays, the hints and the chart.
+- Splitting your input into answers, that any exit's name is accepted, and the wording of all that's
+  printed, such as whose carrot was eaten. A referee plays whole games on paper with its own books,
+  and the program has to print exactly the same lines.
+- That the map shows the paths that can be taken, which a test reads back from the drawing.
+- That the recorded turns all reach the chart, and its cells, bars and verdict.
+- The estimate, and so the figures in hints and in the chart. It's compared with a plain version on
+  every turn, and with a search of every bid on the first. It leaves out ties, so a purse that it
+  calls enough is no promise of a win.
+- How well the computer plays at each skill, including that it takes a sure win beside its haystack.
+- That a seed repeats a game, and the exit codes of the built program.
