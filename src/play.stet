@@ -31,6 +31,21 @@ pub fn run(seed: u32, skill: Skill) {
   // The chart is told that the game is over just when it was played to its end.
   claim before chart.draw(_, is_over) { is_over == Session.play_day returned _ }
 
+  // Nothing gets around the claims of an auction or a step. The computer only tries moves on
+  // copies.
+  claim never uses Rival.choose_bid except [Session.hold_auction]
+  claim never uses Session.open_bids except [Session.hold_auction]
+  claim never uses Game.settle except [Session.open_bids, Rival.choose_bid]
+  claim never uses Game.step except [
+    Session.take_players_step,
+    Session.take_computers_step,
+    Rival.choose_bid,
+  ]
+
+  // The claim that keeps a sealed bid secret only watches `Console.print`.
+  claim never uses Stdout except [Console.print]
+  claim never uses Log
+
   var rng = random.new(seed)
   paths = web.generate(edit rng)
   needs = Estimate.new(paths)
@@ -52,12 +67,6 @@ pub fn run(seed: u32, skill: Skill) {
 }
 
 fn Session.play_day(edit self) {
-  // The claims of an auction rely on these: it has the only sealed bid, and the only way to show
-  // it.
-  claim never uses Rival.choose_bid except [Session.hold_auction]
-  claim never uses Stdout except [Console.print]
-  claim never uses Log
-
   // Unless the player leaves, the game is played to its end, and that ending is the one announced.
   claim succeeds == (@state.phase() is :over(_))
   claim if succeeds {
