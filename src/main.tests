@@ -83,6 +83,25 @@ test "the chart closes a game that was left, if any bids were opened" with scena
   })
 }
 
+test "paying away a purse that was enough to win is overpaying" with scenarios {
+  with_tool(() => {
+    answers = "18 E 15 H 15 17 H 17 20 16 H 14 21 14 hint 20 hint"
+    printed = transcript("--seed 2", answers.replace(" ", "\n"))
+    expect printed.contains("You hold 59. You'd need 67 at I, 90 at J, 73 at P, 85 at Q.")
+    expect printed.contains("You hold 79. This step is worth up to 12 carrots.")  // 79 - 67
+    expect printed.contains("  11   M    79    78   10     20     12  ============######## +8\n")
+  })
+}
+
+test "beside RIVAL, a purse that's just enough can only match the computer's" with scenarios {
+  with_tool(() => {
+    printed = transcript("--seed 7", "9\nE\n16\n16\nhint\n24\nhint\n")
+    expect printed.contains("You 77, Buridan 23, eaten 0.")
+    expect printed.contains("You hold 53. You'd need 60 at F, 88 at G, 54 at I, x at RIVAL.")
+    expect printed.contains("You hold 77. This step is worth up to 23 carrots.")
+  })
+}
+
 test "each prompt is shown before its answer is awaited" with scenarios {
   with_tool(() => {
     process = start_command("--seed 2")
