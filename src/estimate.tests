@@ -135,3 +135,43 @@ test "the two farmers are never both told that they can win" (seed: u32) {
     }
   }
 }
+
+fn has_enough(estimate: Estimate, state: Game, spot: Spot) -> Bool {
+  estimate.purse_needed(state, :player, spot) is some(needed) and state.purses.player >= needed
+}
+
+// Every game that one paid step can lead to, and so nearly every split of the carrots.
+fn after_any_step(paths: Web, state: Game) -> List<Game> {
+  var reached = List<Game>()
+  for paid in -state.purses.computer..=state.purses.player {
+    for to in paths.exits(state.donkey) {
+      var next = copy state
+      next.settle(bids(max(paid, 0), max(-paid, 0)))
+      leader = next.leader else continue
+      next.step(paths, leader, to)
+      reached.push(next)
+    }
+  }
+
+  reached
+}
+
+test "a player who has enough and bids the price still has enough, whoever leads" (seed: u32) {
+  paths = web_of(seed)
+  estimate = Estimate.new(paths)
+  for state in wander(paths, seed)[..19].flat_map(earlier => after_any_step(paths, earlier)) {
+    if state.phase() != :bidding or not has_enough(estimate, state, state.donkey) { continue }
+    price = estimate.fair_price(paths, state)
+    exits = paths.exits(state.donkey)
+    for his in [price - 1, price + 1] {
+      if not state.can_afford(:computer, his) { continue }
+      var after = copy state
+      after.settle(bids(price, his))
+      if price > his {
+        expect exits.any(to => has_enough(estimate, after, to))
+      } else {
+        expect exits.all(to => has_enough(estimate, after, to))
+      }
+    }
+  }
+}
