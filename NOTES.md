@@ -29,5 +29,7 @@ SPEC.md leaves these open, so each was decided here.
 - The end of input counts as `quit`. Leaving early still shows the chart, if any bids were opened.
 - A step's worth is rounded down, and is never more than the computer's purse and one carrot. Beside
   a haystack the game is at stake, so the step is worth that much, or all that you hold if it's less.
+- If you hold the purse that you need, a step is never worth more than you can pay and still hold
+  what you need at its best exit. That goes beside a haystack too.
 - The same seed, skill and answers give the same game. Hints are free, and change nothing.
 - The exit code is 0 however the game ends, 2 for a wrong option and 1 if input can't be read.

@@ -31,9 +31,12 @@ Type a number to bid, and a junction's letter, or `home`, to step. At any prompt
 purse that you need at every junction, `help` repeats the rules, and `quit` leaves.
 
 The computer works backward from nightfall. The purse needed at a junction is halfway between those
-at its best and its worst neighbor, and a step is worth half of the gap. It bids near that price,
-and the better its skill, the nearer. Being outbid for more than a step is worth is how you get rich
-enough to win.
+at its best and its worst neighbor, and a step is worth half of the gap. Each farmer has their own
+gap, and the wider one counts, since you may have to stop him. But once you hold enough to win, a
+step is never worth more than you can spare.
+
+The computer draws one of the bids that risk the least, and the better its skill, the less it will
+risk. Being outbid for more than a step is worth is how you get rich enough to win.
 
 ## What's proved
 

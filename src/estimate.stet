@@ -47,6 +47,8 @@ fn Estimate.shares(self, farmer: Farmer, turns_left: Turns) -> [Share; spot_coun
   if farmer == :player { @player[turns_left] } else { @computer[turns_left] }
 }
 
+fn least_purse_above(share: Share, state: Game) -> Int { share * state.held() / whole + 1 }
+
 // The smallest purse that would win from this spot in the time that's left, or none if none would.
 pub fn Estimate.purse_needed(self, state: Game, farmer: Farmer, spot: Spot) -> Int? {
   // Nobody is told to gather more carrots than there are.
@@ -54,7 +56,7 @@ pub fn Estimate.purse_needed(self, state: Game, farmer: Farmer, spot: Spot) -> I
   claim (result == 0) == (spot == farmer.haystack)
 
   if spot == farmer.haystack { return 0 }
-  needed = @shares(farmer, state.turns_left)[spot] * state.held() / whole + 1
+  needed = least_purse_above(@shares(farmer, state.turns_left)[spot], state)
   if needed <= state.held() { needed } else { none }
 }
 
@@ -83,17 +85,27 @@ pub fn Estimate.worth(self, paths: Web, state: Game) -> Carrots {
 
 // The most that the player should pay for the next step. That's its worth, except that one more
 // than the computer holds is always enough, and that beside a haystack the whole game is at stake.
+// A player who has enough to win has no need to stop the computer, and should keep enough.
 pub fn Estimate.fair_price(self, paths: Web, state: Game) -> Int {
   require state.phase() == :bidding
   claim 0 <= result <= state.purses.computer + 1
 
   // With the game at stake, it's the least bid that's sure to lead, or else the whole purse.
   claim if paths.leads(state.donkey, web.left_haystack)
-      or paths.leads(state.donkey, web.right_haystack) {
+      or (paths.leads(state.donkey, web.right_haystack) and @surplus(state, :player) <= 0) {
     result == min(state.purses.computer + 1, state.purses.player)
   }
 
-  enough = state.purses.computer + 1
-  if paths.exits(state.donkey).any(web.is_haystack) { return min(enough, state.purses.player) }
-  min(enough, @worth(paths, state))
+  is_at_stake = paths.exits(state.donkey).any(web.is_haystack)
+  worth = if is_at_stake { state.purses.player } else { @worth(paths, state) }
+  price = min(worth, state.purses.computer + 1)
+  if @surplus(state, :player) > 0 { min(price, @spare_carrots(paths, state)) } else { price }
+}
+
+// What a player who has enough to win can pay for their best step, and still have enough.
+fn Estimate.spare_carrots(self, paths: Web, state: Game) -> Carrots {
+  if paths.leads(state.donkey, Farmer.player.haystack) { return state.purses.player }
+  (best, _) = best_and_worst(paths, state.donkey, @shares(:player, state.turns_left - 1))
+    else panic("every junction has an exit")
+  state.purses.player - least_purse_above(best, state)
 }

@@ -78,5 +78,19 @@ pub fn Needs.worth(self, now: Position) -> Int {
 
 pub fn Needs.price(self, now: Position) -> Int {
   is_at_stake = @paths.leads(now.donkey, home) or @paths.leads(now.donkey, rival_haystack)
-  min(if is_at_stake { now.ours } else { @worth(now) }, now.his + 1)
+  var price = min(if is_at_stake { now.ours } else { @worth(now) }, now.his + 1)
+  if not @is_enough(now.ours, now, now.donkey) { return price }
+
+  // It comes down until what's left is enough at some exit.
+  later = Position { ..now, turns_left: now.turns_left - 1 }
+  while price > 0
+      and not exits(@paths, now.donkey).any(to => @is_enough(now.ours - price, later, to)) {
+    price -= 1
+  }
+
+  price
+}
+
+fn Needs.is_enough(self, purse: Int, now: Position, spot: Spot) -> Bool {
+  @purse(now, :player, spot) is some(needed) and purse >= needed
 }
