@@ -56,6 +56,15 @@ test "a bad step is asked for again" with scenarios {
   })
 }
 
+test "any kind of space around an answer is ignored" with scenarios {
+  with_tool(() => {
+    space = each(" ", "\t", "\u{a0}", "\u{3000}")
+    answers = ["", "hint", "15", "e", "quit"]
+    padded = answers.map(answer => "{space}{answer}{space}").join("\n")
+    expect transcript("--seed 2", padded) == transcript("--seed 2", answers.join("\n"))
+  })
+}
+
 test "help and quit work at both prompts" with scenarios {
   with_tool(() => {
     printed = transcript("--seed 2", "{each("", "15\n")}HELP\nquit\n15\ne\n")
