@@ -1,6 +1,7 @@
 // Plays one game with the person at the terminal.
 import io
 import random
+import unicode
 import ./chart
 import ./estimate { Estimate }
 import ./game { Amounts, Carrots, Ending, Game }
@@ -231,7 +232,7 @@ fn Session.ask(edit self, prompt: Str) -> Text {
   loop {
     Console.print(prompt)
     line = @input.read_line() else fail Quit {}
-    answer = line.trim().lower_ascii().utf8_lossy()
+    answer = unicode.trim(line.utf8_lossy()).lower_ascii()
     match answer {
       "quit" => fail Quit {}
       "hint" => Console.print(words.hint(@paths, @estimate, @state))
