@@ -43,6 +43,10 @@ pub fn run(seed: u32, skill: Skill) {
     Rival.choose_bid,
   ]
 
+  // The player is only heard within an auction or a step, so no bid can be taken early.
+  claim never uses Stdin except [Session.ask, io.stdin]
+  claim never uses Session.ask except [Session.hold_auction, Session.take_players_step]
+
   // The claim that keeps a sealed bid secret only watches `Console.print`.
   claim never uses Stdout except [Console.print]
   claim never uses Log
@@ -77,7 +81,20 @@ fn Session.play_day(edit self) {
   // Nightfall ends any stalemate.
   claim Session.hold_auction.calls.size <= old @state.turns_left
 
+  // Input that was typed ahead can't steer the computer between auctions. Nothing changes the
+  // computer itself, and only its own bids move the random numbers on.
+  claim before Rival.choose_bid(chooser, _, _) { identical(chooser, old @rival) }
+  claim before Rival.choose_bid(_, _, rng) {
+    if Rival.choose_bid called {
+      last Rival.choose_bid(_, _, earlier) returned _ and identical(rng, earlier)
+    } else {
+      identical(rng, old @rng)
+    }
+  }
+
   loop {
+    invariant Session.hold_auction.calls.size + @state.turns_left == old @state.turns_left
+
     match @state.phase() {
       :bidding => @hold_auction()
       :stepping(:player) => @take_players_step()
