@@ -4,6 +4,9 @@ import ./web { Spot, Web }
 pub const supply = 100
 pub const turns_in_a_day = 20
 
+// The other claims go by these names, so this ties them to the numbers that README.md promises.
+claim supply == 100 and turns_in_a_day == 20
+
 pub type Carrots = Int where 0 <= it <= supply
 pub type Turns = Int where 0 <= it <= turns_in_a_day
 

@@ -181,6 +181,7 @@ fn Session.take_players_step(edit self) {
     last Session.ask returned answer and names(answer, @state.donkey)
   }
 
+  claim if succeeds { (old @paths).leads(old @state.donkey, @state.donkey) }
   claim if fails { @state == old @state }
   claim identical(@rng, old @rng)
 
@@ -190,6 +191,10 @@ fn Session.take_players_step(edit self) {
 
 fn Session.take_computers_step(edit self) {
   require @state.phase() == :stepping(:computer)
+
+  // The donkey follows a path of this web, and the player is told where it went.
+  claim (old @paths).leads(old @state.donkey, @state.donkey) and @state.leader is none
+  claim last Console.print(text) returned _ and text == words.computer_step(@state.donkey)
   claim identical(@rng, old @rng)
 
   to = @rival.choose_step(@state, :computer)

@@ -40,6 +40,11 @@ pub fn opposite(spot: Spot) -> Spot { spot_count - 1 - spot }
 claim opposite(left_haystack) == right_haystack and opposite(center) == center
 claim every spot: Spot { opposite(opposite(spot)) == spot }
 
+claim every spot: Spot {
+  places[opposite(spot)].row == 4 - places[spot].row
+    and places[opposite(spot)].column == 8 - places[spot].column
+}
+
 pub type Web { has_path: [[Bool; spot_count]; spot_count] }
   // Whatever path one farmer has, the other has its twin.
   claim every from: Spot, to: Spot {
