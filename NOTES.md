@@ -9,7 +9,16 @@ SPEC.md leaves these open, so each was decided here.
 - **What is overpaying?** Winning a bid for more than the step was worth by the computer's estimate,
   however much the computer bid. The turn that ends the game never counts, since carrots are no use
   after it. That includes the last turn of a draw, but not a turn that you pay for and then leave
-  without stepping.
+  without stepping. So 31 carrots for a step worth 0 on turn 20 is "fairly paid" if you step, and
+  overpaid if you quit. Turn 20 could be excused either way, or be judged like any other. A bid above
+  the price also counts when it made the win certain, and could be excused.
+- **Should the seed be shown before the game ends?** It's in the title, and decides the computer's
+  bids as well as the web. So a player can learn a sealed bid by playing that seed in a second
+  terminal. Showing it only at the end would stop that, unless they chose it.
+- **Should the computer take every sure win?** It only has to beside its haystack. From farther away
+  it can let one go, even when shrewd, since it looks one turn ahead. It could search further.
+- **Should a purse that's called enough be sure to win?** It isn't, since the estimate leaves out
+  ties, which use up turns. Counting them would call for much larger purses, or none would do.
 
 ## Rules that must always hold
 1. The carrots that we hold and the carrots that were eaten add up to the starting supply.
@@ -33,3 +42,4 @@ SPEC.md leaves these open, so each was decided here.
   what you need at its best exit. That goes beside a haystack too.
 - The same seed, skill and answers give the same game. Hints are free, and change nothing.
 - The exit code is 0 however the game ends, 2 for a wrong option and 1 if input can't be read.
+  It's 101 if output couldn't be written, and 141 for a closed pipe. Ctrl-C leaves with no chart.

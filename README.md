@@ -56,9 +56,11 @@ The rules of play:
 The game at the terminal:
 
 - In each auction the computer chooses once, before you're asked, with the skill that `--rival`
-  named. That's the bid that is opened.
+  named. That's the bid that is opened. You're only asked within an auction or a step, and nothing
+  but its own bids moves its random numbers on during the day.
 - While its bid is sealed, all that's printed is the heading, the map and purses, the prompt, a
-  refusal, a hint or the help. None of those is worked out from that bid or from the random numbers.
+  refusal, a hint or the help. None of those is worked out from that bid or from the random numbers
+  that chose it. The seed, which decides those numbers, is printed before play starts.
 - Your bid is the first number that you answer and can afford. When you lead, the donkey goes to the
   spot that you named.
 - Hints, help, blank lines and refused answers change nothing in the game, and draw no random
@@ -89,5 +91,7 @@ tested.
 - The estimate, and so the figures in hints and in the chart. It's compared with a plain version on
   every turn, and with a search of every bid on the first. It leaves out ties, so a purse that it
   calls enough is no promise of a win.
+- That if you hold the purse you need and bid the price, you still hold enough after paying for your
+  best step, or after being outbid.
 - How well the computer plays at each skill, including that it takes a sure win beside its haystack.
 - That a seed repeats a game, and the exit codes of the built program.

@@ -22,7 +22,7 @@ test "the poorer its skill, the further its bid strays" {
   expect likely_bids(Game.new(), :dozy) == List.filled_by(24, at => 13 + at)
 }
 
-test "it never misses a sure win" {
+test "it takes a sure win beside its haystack" {
   var state = Game.new()
   lead(edit state, bids(0, 1), 10)
   lead(edit state, bids(20, 0), 9)
