@@ -1,24 +1,7 @@
 # Notes
 
 ## Open questions
-SPEC.md leaves these open, so each was decided here.
-
-- **What does the donkey eat on a tie if a purse is empty?** Only what's there: one carrot from each
-  farmer who has one. Nobody goes into debt.
-- **Who wins at nightfall?** Nobody. It's a draw, wherever the donkey stands and whoever is richer.
-- **What is overpaying?** Winning a bid for more than the step was worth by the computer's estimate,
-  however much the computer bid. The turn that ends the game never counts, since carrots are no use
-  after it. That includes the last turn of a draw, but not a turn that you pay for and then leave
-  without stepping. So 31 carrots for a step worth 0 on turn 20 is "fairly paid" if you step, and
-  overpaid if you quit. Turn 20 could be excused either way, or be judged like any other. A bid above
-  the price also counts when it made the win certain, and could be excused.
-- **Should the seed be shown before the game ends?** It's in the title, and decides the computer's
-  bids as well as the web. So a player can learn a sealed bid by playing that seed in a second
-  terminal. Showing it only at the end would stop that, unless they chose it.
-- **Should the computer take every sure win?** It only has to beside its haystack. From farther away
-  it can let one go, even when shrewd, since it looks one turn ahead. It could search further.
-- **Should a purse that's called enough be sure to win?** It isn't, since the estimate leaves out
-  ties, which use up turns. Counting them would call for much larger purses, or none would do.
+None.
 
 ## Rules that must always hold
 1. The carrots that we hold and the carrots that were eaten add up to the starting supply.
@@ -28,8 +11,20 @@ SPEC.md leaves these open, so each was decided here.
 5. Nightfall ends any stalemate, and never comes early.
 6. The computer chooses its bid before seeing mine, and I don't see its bid before making mine.
 7. The donkey starts equally drawn to both haystacks: the web favors neither of us.
+8. A match's score is always the sum of the finished days' points. Each day scores once, for one
+   farmer at most.
+9. Unless I leave, a match ends just when its days are used or its winner is certain.
+10. Rules 1 to 7 hold on each day of a match.
 
 ## Other rules
+- On a tie, an empty purse feeds the donkey nothing.
+- Nightfall in a single game is a draw, wherever the donkey stands and whoever is richer.
+- Overpaying is winning a bid for more than the step was worth by the estimate, even if that made
+  the win certain. The turn that ends a game or a day never counts, but a step that you pay for and
+  then leave without taking does.
+- The seed is shown at the start, though it decides the computer's bids as well as the web.
+- The computer looks one turn ahead, so it can miss a sure win that's farther off.
+- A purse that's called enough is no promise, since the estimate leaves out ties.
 - A bid can be 0. Whoever wins a bid has to step, even if every path leads the wrong way.
 - A step that's bought on the last turn is still taken, and can win.
 - The donkey at a haystack wins for its owner, whoever led it there.
@@ -43,3 +38,20 @@ SPEC.md leaves these open, so each was decided here.
 - The same seed, skill and answers give the same game. Hints are free, and change nothing.
 - The exit code is 0 however the game ends, 2 for a wrong option and 1 if input can't be read.
   It's 101 if output couldn't be written, and 141 for a closed pipe. Ctrl-C leaves with no chart.
+
+## Other rules of a match
+- `--days N`, from 1 to 9, plays a match. Day 1 uses the seed, and each later day the next number,
+  with 0 after 4294967295. Each day starts afresh, and plays as `--days 1` does on its number, so
+  neither the advice nor the computer goes by the score.
+- A haystack scores 2 for its owner. At nightfall, the farmer whose haystack is fewer steps from the
+  donkey scores 1. Steps follow the arrows. If they're equal, nobody scores.
+- The purse that you need is for winning the day in either way, and doesn't weigh 2 points against 1.
+  It's 0 where you win whoever leads. Prices follow from it as in a single game.
+- The computer plays for the nightfall point all day. On turn 20, at every skill, it makes a bid
+  that's sure to win the day if there is one, and takes an exit that's best by its points less yours.
+- A winner is certain once the farmer who is behind couldn't draw level with a haystack on every day
+  that's left.
+- Every finished day, even the last, ends with its chart and the score. Between days only `next`,
+  `quit` and help are answers, and anything else just repeats the question.
+- Leaving, even between days, prints the usual farewell and leaves the whole match unfinished. A day
+  that's cut short shows its chart, scores nothing and has no row in the closing table.
