@@ -1,5 +1,6 @@
 import random
 import ./game { Amounts, Carrots, Game }
+import ./map
 import ./web { Spot, Web }
 
 // One straight road between the haystacks: 7, 8, 9, 10, 11.
@@ -8,6 +9,10 @@ pub fn road() -> Web { web.with_paths([(9, 8), (8, 9), (8, 7)]) }
 pub fn web_of(seed: u32) -> Web {
   var rng = random.new(seed)
   web.generate(edit rng)
+}
+
+pub fn spot_named(name: Str) -> Spot {
+  web.all_spots().first_where(spot => map.name(spot) == name) else panic("there's no such spot")
 }
 
 pub fn bids(player: Carrots, computer: Carrots) -> Amounts { Amounts { player, computer } }

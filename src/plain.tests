@@ -1,5 +1,6 @@
-// A slow, plain version of the estimate, written from README.md and NOTES.md for other tests to
-// compare with. It must share no code with the real one, or one slip would change both.
+// A slow, plain version of the estimate and the scoring, written from README.md and NOTES.md for
+// other tests to compare with. It must share no code with the real one, or one slip would change
+// both.
 import ./game { Farmer }
 import ./web { Spot, Web }
 
@@ -23,6 +24,25 @@ pub fn exits(paths: Web, from: Spot) -> List<Spot> {
   }
 
   found
+}
+
+// Spreads out from the junction a step at a time, until it meets the goal.
+pub fn steps(paths: Web, from: Spot, goal: Spot) -> Int {
+  var reached: List<Spot> = [from], count = 0
+  while not reached.has(goal) {
+    reached = Set.of(reached.flat_map(spot => exits(paths, spot))).keys()
+    count += 1
+  }
+
+  count
+}
+
+// What the owner of the haystack at `goal` scores, if a day of a match ends with the donkey here.
+pub fn points(paths: Web, donkey: Spot, goal: Spot) -> Int {
+  other_goal = if goal == home { rival_haystack } else { home }
+  if donkey == goal { return 2 }
+  if donkey == other_goal { return 0 }
+  if steps(paths, donkey, goal) < steps(paths, donkey, other_goal) { 1 } else { 0 }
 }
 
 fn fractions(paths: Web, goal: Spot) -> List<List<F64>> {

@@ -128,7 +128,7 @@ fn Web.is_playable(self) -> Bool {
 }
 
 // The fewest steps to each spot, or none if there's no way there.
-fn Web.distances(self, start: Spot) -> [Int?; spot_count] {
+pub fn Web.distances(self, start: Spot) -> [Int?; spot_count] {
   var distances: [Int?; spot_count] = [none; spot_count], queue = Deque<(Spot, Int)>()
   queue.push_back((start, 0))
   while queue.pop_front() is some((spot, steps)) {
