@@ -5,6 +5,7 @@
 // paying it leaves them `best`, and being paid it gives them `worst`. This is Richman's rule. It's
 // an estimate here because it leaves out ties, and treats carrots as if they could be cut.
 import ./game { Carrots, Farmer, Game, Turns }
+import ./scoring { Mode }
 import ./web { Spot, Web, all_spots, spot_count }
 
 // Each turn halves a share once, so shares of this are exact.
@@ -16,15 +17,25 @@ pub type Share = Int where 0 <= it <= whole
 // The shares at each spot, for each number of turns left.
 type Shares = [[Share; spot_count]; game.turns_in_a_day + 1]
 
-pub type Estimate { player: Shares, computer: Shares }
+pub type Estimate { pub readonly mode: Mode, player: Shares, computer: Shares }
 
-pub fn Estimate.new(paths: Web) -> Estimate {
-  Estimate { player: work_backward(paths, :player), computer: work_backward(paths, :computer) }
+pub fn Estimate.new(paths: Web, mode: Mode = :single_game) -> Estimate {
+  Estimate {
+    mode,
+    player: work_backward(paths, mode, :player),
+    computer: work_backward(paths, mode, :computer),
+  }
 }
 
-fn work_backward(paths: Web, farmer: Farmer) -> Shares {
+fn work_backward(paths: Web, mode: Mode, farmer: Farmer) -> Shares {
   var shares: Shares = [[whole; spot_count]; game.turns_in_a_day + 1]
   shares[0][farmer.haystack] = 0
+  if mode == :match_day {
+    for spot in all_spots() {
+      if scoring.outcome_at(paths, spot) == :nearer(farmer) { shares[0][spot] = 0 }
+    }
+  }
+
   for turns in 1..=game.turns_in_a_day {
     for spot in all_spots() {
       shares[turns][spot] = match best_and_worst(paths, spot, shares[turns - 1]) {
@@ -47,16 +58,21 @@ fn Estimate.shares(self, farmer: Farmer, turns_left: Turns) -> [Share; spot_coun
   if farmer == :player { @player[turns_left] } else { @computer[turns_left] }
 }
 
-fn least_purse_above(share: Share, state: Game) -> Int { share * state.held() / whole + 1 }
+// In a match, a share of 0 wins the day whoever leads, so even an empty purse is enough.
+fn Estimate.least_purse(self, share: Share, state: Game) -> Int {
+  if @mode == :match_day and share == 0 { 0 } else { share * state.held() / whole + 1 }
+}
 
 // The smallest purse that would win from this spot in the time that's left, or none if none would.
 pub fn Estimate.purse_needed(self, state: Game, farmer: Farmer, spot: Spot) -> Int? {
   // Nobody is told to gather more carrots than there are.
   claim if result is some(needed) { 0 <= needed <= state.purses.player + state.purses.computer }
-  claim (result == 0) == (spot == farmer.haystack)
+  claim (result == 0)
+    == (spot == farmer.haystack
+      or (@mode == :match_day and @shares(farmer, state.turns_left)[spot] == 0))
 
   if spot == farmer.haystack { return 0 }
-  needed = least_purse_above(@shares(farmer, state.turns_left)[spot], state)
+  needed = @least_purse(@shares(farmer, state.turns_left)[spot], state)
   if needed <= state.held() { needed } else { none }
 }
 
@@ -107,5 +123,5 @@ fn Estimate.spare_carrots(self, paths: Web, state: Game) -> Carrots {
   if paths.leads(state.donkey, Farmer.player.haystack) { return state.purses.player }
   (best, _) = best_and_worst(paths, state.donkey, @shares(:player, state.turns_left - 1))
     else panic("every junction has an exit")
-  state.purses.player - least_purse_above(best, state)
+  state.purses.player - @least_purse(best, state)
 }

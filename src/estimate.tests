@@ -1,4 +1,4 @@
-import ./helpers { after_ties, bids, lead, road, wander, web_of }
+import ./helpers { after_ties, bids, game_at, lead, road, spot_named, wander, web_of }
 import ./plain
 
 fn needs_along_road(state: Game, farmer: Farmer) -> List<Int?> {
@@ -94,9 +94,9 @@ test "the estimate lies between the exact answers for winning and for losing eve
 }
 
 test "needs and prices match a plain version's, all day long" (seed: u32) {
-  paths = web_of(seed)
-  estimate = Estimate.new(paths)
-  needs = plain.Needs.new(paths)
+  (paths, mode) = (web_of(seed), each(Mode.all))
+  estimate = Estimate.new(paths, mode)
+  needs = plain.Needs.new(paths, mode)
   day = wander(paths, seed)
   expect day.size == 21
   for state in day {
@@ -112,9 +112,10 @@ test "needs and prices match a plain version's, all day long" (seed: u32) {
         expect estimate.purse_needed(state, farmer, spot) == needs.purse(now, farmer, spot)
       }
 
-      // The computer goes by the surplus, which has to agree with what a hint would say.
+      // The computer goes by the surplus, which has to agree with what a hint would say. An
+      // empty purse has no surplus, even in a match where it's enough.
       needed = needs.purse(now, farmer, state.donkey) else 101
-      expect (estimate.surplus(state, farmer) > 0) == (state.purses.of(farmer) >= needed)
+      expect (estimate.surplus(state, farmer) > 0) == (state.purses.of(farmer) >= max(needed, 1))
     }
 
     if now.turns_left > 0 {
@@ -126,7 +127,7 @@ test "needs and prices match a plain version's, all day long" (seed: u32) {
 
 test "the two farmers are never both told that they can win" (seed: u32) {
   paths = web_of(seed)
-  estimate = Estimate.new(paths)
+  estimate = Estimate.new(paths, each(Mode.all))
   for state in wander(paths, seed) {
     for spot in all_spots() {
       ours = estimate.purse_needed(state, :player, spot) else continue
@@ -158,7 +159,7 @@ fn after_any_step(paths: Web, state: Game) -> List<Game> {
 
 test "a player who has enough and bids the price still has enough, whoever leads" (seed: u32) {
   paths = web_of(seed)
-  estimate = Estimate.new(paths)
+  estimate = Estimate.new(paths, each(Mode.all))
   for state in wander(paths, seed)[..19].flat_map(earlier => after_any_step(paths, earlier)) {
     if state.phase() != :bidding or not has_enough(estimate, state, state.donkey) { continue }
     price = estimate.fair_price(paths, state)
@@ -173,5 +174,50 @@ test "a player who has enough and bids the price still has enough, whoever leads
         expect exits.all(to => has_enough(estimate, after, to))
       }
     }
+  }
+}
+
+fn needs_at(estimate: Estimate, state: Game, names: Str) -> List<Int?> {
+  names.words().map(name => estimate.purse_needed(state, :player, spot_named(name)))
+}
+
+test "a day of a match needs less than a single game, since nightfall can win it" {
+  (single, day) = (Estimate.new(web_of(2)), Estimate.new(web_of(2), :match_day))
+  expect needs_at(single, Game.new(), "I E L F M") == [55, 38, 45, 67, 71]
+  expect needs_at(day, Game.new(), "I E L F M") == [52, 35, 41, 63, 68]
+  expect day.fair_price(web_of(2), Game.new()) == 16
+}
+
+test "on the last turn of a match day, the step is priced for the nightfall point" {
+  estimate = Estimate.new(web_of(2), :match_day)
+  var state = game_at(20, web.center, 60)
+  expect needs_at(estimate, state, "A D H K O") == [0, 0, 0, 0, 0]
+  expect needs_at(estimate, state, "B E I L P") == [51, 51, 51, 51, 51]
+  expect needs_at(estimate, state, "C F G J M N Q").all(needed => needed is none)
+  expect estimate.fair_price(web_of(2), state) == 41
+
+  state.settle(bids(60, 40))
+  expect needs_at(estimate, state, "E F L M") == [0, none, 0, none]
+}
+
+test "a day that's won whoever leads needs 0, and only a haystack is worth paying for" {
+  estimate = Estimate.new(web_of(2), :match_day)
+  purse = each(0, 1, 50, 100)
+  at_a = game_at(20, spot_named("A"), purse)
+  expect needs_at(estimate, at_a, "A") == [0] and estimate.fair_price(web_of(2), at_a) == 0
+  beside_home = game_at(20, spot_named("H"), purse)
+  expect estimate.fair_price(web_of(2), beside_home) == min(purse, 101 - purse)
+}
+
+test "a need of 0 means that no steps or ties can lose the day" (seed: u32) {
+  paths = web_of(seed)
+  estimate = Estimate.new(paths, :match_day)
+  var is_safe = all_spots().map(spot => plain.points(paths, spot, plain.home) > 0)
+  for played in reverse 0..=20 {
+    for spot in all_spots() {
+      expect (estimate.purse_needed(after_ties(played), :player, spot) == 0) == is_safe[spot]
+    }
+
+    is_safe = all_spots().map(spot => is_safe[spot] and paths.exits(spot).all(to => is_safe[to]))
   }
 }

@@ -29,6 +29,23 @@ pub fn lead(edit state: Game, offers: Amounts, to: Spot) {
   state.step(road(), state.leader else panic("the bids were equal"), to)
 }
 
+// A game that's about to bid, with nothing eaten. It's set up on paths of its own, so it suits any
+// web. That takes at least two turns.
+pub fn game_at(turn: Int, donkey: Spot, players_purse: Carrots) -> Game {
+  paths = web.with_paths([(web.center, donkey), (donkey, donkey)])
+  var state = Game.new()
+  for played in 1..turn {
+    held = state.purses.player
+    passing = [49, 50, 51].first_where(purse => purse != held and purse != players_purse)
+      else panic("only two are ruled out")
+    next = if played == turn - 1 { players_purse } else { passing }
+    state.settle(bids(max(held - next, 0), max(next - held, 0)))
+    state.step(paths, state.leader else panic("the bids were equal"), donkey)
+  }
+
+  state
+}
+
 // The game after each turn of a day that wanders until nightfall, with ties and lopsided purses.
 pub fn wander(paths: Web, seed: u32) -> List<Game> {
   var rng = random.stream(seed, 1), state = Game.new(), day: List<Game> = [Game.new()]

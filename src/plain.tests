@@ -2,6 +2,7 @@
 // other tests to compare with. It must share no code with the real one, or one slip would change
 // both.
 import ./game { Farmer }
+import ./scoring { Mode }
 import ./web { Spot, Web }
 
 pub const home: Spot = 7
@@ -13,8 +14,8 @@ pub data Position { donkey: Spot = 9, ours: Int = 50, his: Int = 50, turns_left:
 // Twenty halvings are exact in a float.
 pub type Needs { paths: Web, ours: List<List<F64>>, his: List<List<F64>> }
 
-pub fn Needs.new(paths: Web) -> Needs {
-  Needs { paths, ours: fractions(paths, home), his: fractions(paths, rival_haystack) }
+pub fn Needs.new(paths: Web, mode: Mode) -> Needs {
+  Needs { paths, ours: fractions(paths, mode, home), his: fractions(paths, mode, rival_haystack) }
 }
 
 pub fn exits(paths: Web, from: Spot) -> List<Spot> {
@@ -45,8 +46,13 @@ pub fn points(paths: Web, donkey: Spot, goal: Spot) -> Int {
   if steps(paths, donkey, goal) < steps(paths, donkey, other_goal) { 1 } else { 0 }
 }
 
-fn fractions(paths: Web, goal: Spot) -> List<List<F64>> {
-  var by_turns: List<List<F64>> = [List.filled_by(19, spot => if spot == goal { 0.0 } else { 1.0 })]
+fn fractions(paths: Web, mode: Mode, goal: Spot) -> List<List<F64>> {
+  at_nightfall = List.filled_by(19, spot => {
+    is_won = if mode == :match_day { points(paths, spot, goal) > 0 } else { spot == goal }
+    if is_won { 0.0 } else { 1.0 }
+  })
+
+  var by_turns: List<List<F64>> = [at_nightfall]
   for turns in 0..20 {
     var earlier = copy by_turns[turns]
     for spot in 0..19 {

@@ -49,7 +49,13 @@ pub fn script_for(seed: u32, skill: Skill, moves: [Move], max_lines: Int = 1000)
   var rng = random.new(seed)
   paths = web.generate(edit rng)
   rival = Rival.new(paths, Estimate.new(paths), skill)
-  var referee = Referee { paths, needs: Needs.new(paths), rival, rng, lines_left: max_lines }
+  var referee = Referee {
+    paths,
+    needs: Needs.new(paths, :single_game),
+    rival,
+    rng,
+    lines_left: max_lines,
+  }
 
   referee.say("THE UNDECIDED DONKEY\nWeb {seed}. Buridan looks {skill.name} today.\n\n{words.help}")
   var is_over = true

@@ -2,6 +2,9 @@
 import ./game { Farmer }
 import ./web { Spot, Web }
 
+// Both have the same rules of play, but nightfall in a single game is always a draw.
+pub type Mode = single_game | match_day
+
 pub const haystack_points = 2
 pub const nightfall_points = 1
 
