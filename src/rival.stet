@@ -13,8 +13,9 @@ pub table Skill | slack: Int {
 }
 
 // These are in carrots. Holding the purse that's needed counts for more than the last carrot of it,
-// and no slack is worth a haystack.
+// and no slack or purse is worth a day that's won whoever leads, let alone a haystack.
 const bonus_for_enough = 2
+const bonus_for_sure_day = 500
 const bonus_for_haystack = 1000
 
 pub type Rival { paths: Web, estimate: Estimate, pub readonly skill: Skill }
@@ -81,5 +82,9 @@ fn Rival.outlook(self, state: Game, farmer: Farmer) -> Int {
 fn Rival.standing(self, state: Game, farmer: Farmer) -> Int {
   surplus = @estimate.surplus(state, farmer)
   if state.donkey == farmer.haystack { return surplus + bonus_for_haystack * whole }
+  if @estimate.purse_needed(state, farmer, state.donkey) == 0 {
+    return surplus + bonus_for_sure_day * whole
+  }
+
   if surplus > 0 { surplus + bonus_for_enough * whole } else { surplus }
 }

@@ -1,12 +1,19 @@
 import random
 import ./game { Ending }
-import ./helpers { bids, lead, road, wander, web_of }
+import ./helpers { bids, game_at, lead, road, spot_named, wander, web_of }
+import ./plain
+import ./scoring { Mode }
 
-fn rival_on(paths: Web, skill: Skill) -> Rival { Rival.new(paths, Estimate.new(paths), skill) }
+fn rival_on(paths: Web, skill: Skill, mode: Mode = :single_game) -> Rival {
+  Rival.new(paths, Estimate.new(paths, mode), skill)
+}
 
 // The bids that come up in many draws, on the road.
 fn likely_bids(state: Game, skill: Skill) -> List<Carrots> {
-  rival = rival_on(road(), skill)
+  drawn_bids(rival_on(road(), skill), state)
+}
+
+fn drawn_bids(rival: Rival, state: Game) -> List<Carrots> {
   var rng = random.new(1), seen = Set<Carrots>()
   for _ in 0..200 { seen.add(rival.choose_bid(state, edit rng)) }
   seen.keys().sorted()
@@ -48,7 +55,7 @@ test "on any web and any turn, it takes a sure win and stops a loss that it can"
   skill: Skill,
 ) {
   paths = web_of(seed)
-  rival = rival_on(paths, skill)
+  rival = rival_on(paths, skill, each(Mode.all))
   var rng = random.new(seed)
   for state in wander(paths, seed).filter(state => state.phase() == :bidding) {
     (ours, his) = (state.purses.player, state.purses.computer)
@@ -117,4 +124,108 @@ test "a careful player can beat each skill, and beats the better ones less often
   canny = count_endings(:canny, :above_worth(-1), :won(:player))
   shrewd = count_endings(:shrewd, :above_worth(-1), :won(:player))
   expect dozy > canny > shrewd > 0
+}
+
+// The computer's points less the player's, if a day of a match ends here.
+fn margin_at(paths: Web, donkey: Spot) -> Int {
+  plain.points(paths, donkey, plain.rival_haystack) - plain.points(paths, donkey, plain.home)
+}
+
+test "on the last turn of a match day, it buys or holds the nightfall point" {
+  rival = rival_on(web_of(2), each(Skill.all), :match_day)
+  var state = game_at(20, web.center, 40)
+  expect drawn_bids(rival, state) == [41]
+  state.settle(bids(40, 41))
+  expect [spot_named("F"), spot_named("M")].has(rival.choose_step(state, :computer))
+
+  expect drawn_bids(rival, game_at(20, spot_named("F"), 50)) == [50]
+}
+
+// Tries every answer of the player's, on the last turn.
+fn is_sure_to_win(paths: Web, margins: [Int], state: Game, bid: Int) -> Bool {
+  exits = paths.exits(state.donkey)
+  up_to(state.purses.player).all(answer => {
+    if answer < bid {
+      exits.any(to => margins[to] > 0)
+    } else if answer == bid {
+      margins[state.donkey] > 0
+    } else {
+      exits.all(to => margins[to] > 0)
+    }
+  })
+}
+
+fn up_to(last: Int) -> List<Int> { List.filled_by(last + 1, n => n) }
+
+type TieCount = Int where 0 <= it <= 17
+
+test "on any last turn of a match day, it makes a sure bid if there is one, and takes a best exit" (
+  seed: u32,
+  skill: Skill,
+  drawn_purse: Carrots,
+  ties: TieCount,
+) {
+  paths = web_of(seed)
+  rival = rival_on(paths, skill, :match_day)
+  margins = web.all_spots().map(spot => margin_at(paths, spot))
+  purses: List<Carrots> = [0, 1, 49, 50, 51, 100, drawn_purse]
+  var rng = random.new(seed)
+  for donkey in web.all_spots().filter(spot => not web.is_haystack(spot)) {
+    for purse in purses {
+      var state = game_at(20 - ties, donkey, purse)
+      for _ in 0..ties { state.settle(bids(0, 0)) }
+
+      bid = rival.choose_bid(state, edit rng)
+      expect is_sure_to_win(paths, margins, state, bid)
+        == up_to(state.purses.computer).any(other => is_sure_to_win(paths, margins, state, other))
+
+      if bid == 0 { continue }
+      state.settle(bids(0, bid))
+      expect margins[rival.choose_step(state, :computer)]
+        == paths.exits(donkey).map(to => margins[to]).max()
+    }
+  }
+}
+
+// Plays a day of a match against a player who follows the hints, and returns its margin. The
+// computer plays as it would in `mode`.
+fn margin_against_hints(seed: u32, skill: Skill, mode: Mode) -> Int {
+  paths = web_of(seed)
+  (rival, hints) = (rival_on(paths, skill, mode), Estimate.new(paths, :match_day))
+  var state = Game.new(), rng = random.stream(seed, 1)
+  loop {
+    match state.phase() {
+      :over(_) => return margin_at(paths, state.donkey)
+      :stepping(:computer) => state.step(paths, :computer, rival.choose_step(state, :computer))
+      :stepping(:player) => {
+        cheapest = paths.exits(state.donkey).min_by(to => {
+          (hints.purse_needed(state, :player, to) else 101, to != plain.home)
+        }) else panic("there's no exit")
+
+        state.step(paths, :player, cheapest)
+      }
+      :bidding => {
+        ours = min(hints.fair_price(paths, state), state.purses.player)
+        state.settle(bids(ours, rival.choose_bid(state, edit rng)))
+      }
+    }
+  }
+}
+
+fn total_margin(skill: Skill, mode: Mode = :match_day) -> Int {
+  up_to(39).sum(seed => margin_against_hints(u32(seed), skill, mode))
+}
+
+test "in a match, shrewd is still the hardest and dozy the easiest" {
+  expect total_margin(:shrewd) > total_margin(:canny) > total_margin(:dozy)
+}
+
+test "it plays for the nightfall point, even before the last turn" {
+  expect total_margin(:shrewd, :match_day) > total_margin(:shrewd, :single_game)
+
+  // Both haystacks are out of reach by now.
+  rival = rival_on(web_of(2), each(Skill.all), :match_day)
+  var state = game_at(19, web.center, 50)
+  state.settle(bids(0, 1))
+  expect margin_at(web_of(2), rival.choose_step(state, :computer)) == 1
 }
