@@ -46,6 +46,14 @@ pub fn game_at(turn: Int, donkey: Spot, players_purse: Carrots) -> Game {
   state
 }
 
+// A finished game, whose last turn took the donkey to this spot.
+pub fn ended_at(name: Str) -> Game {
+  var state = after_ties(19)
+  state.settle(bids(1, 0))
+  state.step(web.with_paths([(web.center, spot_named(name))]), :player, spot_named(name))
+  state
+}
+
 // The game after each turn of a day that wanders until nightfall, with ties and lopsided purses.
 pub fn wander(paths: Web, seed: u32) -> List<Game> {
   var rng = random.stream(seed, 1), state = Game.new(), day: List<Game> = [Game.new()]
