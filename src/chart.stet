@@ -31,6 +31,12 @@ spec fn paid_too_much(turns: [Turn], at: Int, is_over: Bool) -> Int {
   }
 }
 
+fn overpayments(turns: [Turn], is_over: Bool) -> List<Int> {
+  List.filled_by(turns.size, at => overpayment(turns[at], is_over and at == turns.size - 1))
+}
+
+pub fn total_overpaid(turns: [Turn], is_over: Bool) -> Int { overpayments(turns, is_over).sum() }
+
 pub fn draw(turns: [Turn], is_over: Bool) -> Text {
   require not turns.is_empty()
 
@@ -47,9 +53,7 @@ pub fn draw(turns: [Turn], is_over: Bool) -> Text {
       and every at in 0..turns.size { amounts[at] == paid_too_much(turns, at, is_over) }
   }
 
-  excesses =
-    List.filled_by(turns.size, at => { overpayment(turns[at], is_over and at == turns.size - 1) })
-
+  excesses = overpayments(turns, is_over)
   highest = turns.map(turn => turn.bids.player).max() else panic("there's a turn")
   scale = max(highest.ceil_div(bar_width), 1)
 

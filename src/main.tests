@@ -296,3 +296,51 @@ test "quit and the end of input leave in the same way, at any prompt" with scena
     expect transcript("--seed 2", script.input + each("", " Quit \n0\n")) == script.output
   })
 }
+
+test "a match has from 1 to 9 days" with scenarios {
+  with_tool(() => {
+    refused = run_command("--days {each("0", "10", "two", "-1", "1.5", "")}")
+    expect refused.exit_code == 2 and refused.stdout == ""
+    for days in 1..=9 {
+      expect transcript("--seed 2 --days {days}", "").contains("\nDay 1 of {days}. Web 2.\n")
+    }
+  })
+}
+
+test "a match that's left at once has no chart and no table" with scenarios {
+  with_tool(() => {
+    printed = transcript("--seed 2 --days 3", "hint\nquit\n")
+    (_, some(single)) = transcript("--seed 2", "").cut_text("== Turn 1") else panic("no turn began")
+    expect printed.contains("{single.cut_text("Buridan has").0}Steps: 3 to HOME, 3 to RIVAL.\n")
+    expect printed.contains("(52)") and printed.contains("worth up to 16 carrots.")
+    expect printed.ends_with("its thoughts.\n\nThe match is unfinished: You 0, Buridan 0.\n")
+  })
+}
+
+// The donkey goes straight to RIVAL.
+const lost_day = "0\n0\n0\n"
+
+test "between days, only next goes on, and the next day starts afresh" with scenarios {
+  with_tool(() => {
+    printed = transcript("--seed 4294967295 --days 2", "{lost_day}\n7\nhint\n NEXT \n0\nquit\n")
+    question = "Type next for day 2, or quit.\n"
+    (_, some(second)) = printed.cut_text(
+      "for a step.\n\nScore: You 0, Buridan 2.\n{question.repeat(4)}\nDay 2 of 2. Web 0.\n"
+    ) else panic("day 2 didn't begin")
+
+    expect second.contains("Carrots: You 50, Buridan 50, eaten 0.") and not second.contains("Score")
+    (_, some(chart)) = second.cut_text("Yours  Worth\n") else panic("there's no chart")
+    expect chart.lines().find("") == 1
+    expect printed.ends_with("\nThe match is unfinished: You 0, Buridan 2.\n")
+  })
+}
+
+test "help and leaving work between days" with scenarios {
+  with_tool(() => {
+    answers = "{each("Help", "?")}\n{each("", "quit\nnext\n")}"
+    printed = transcript("--seed 4294967295 --days 2", lost_day + answers)
+    expect printed.count("This is a match") == 2 and printed.count("Type next for day 2") == 2
+    expect not printed.contains("Day 2 of 2")
+    expect printed.ends_with("\nThe match is unfinished: You 0, Buridan 2.\n")
+  })
+}

@@ -1,4 +1,4 @@
-// Plays one game with the person at the terminal.
+// Plays a game or a match with the person at the terminal.
 import io
 import random
 import unicode
@@ -7,12 +7,15 @@ import ./estimate { Estimate }
 import ./game { Amounts, Carrots, Ending, Game }
 import ./map
 import ./rival { Rival, Skill }
+import ./scoreboard { Scoreboard }
+import ./scoring { Mode }
 import ./web { Spot, Web }
 import ./words
 
 // The player typed quit, or their input ended.
 type Quit {}
 
+// A single game, or one day of a match.
 type Session {
   paths: Web,
   estimate: Estimate,
@@ -25,12 +28,12 @@ type Session {
   // The chart has a row for each turn that was played.
   claim @turns.size + @state.turns_left == game.turns_in_a_day
 
-pub fn run(seed: u32, skill: Skill) {
+pub fn run(seed: u32, skill: Skill, days: scoreboard.Length?) {
   // Every bid of the computer's is made with the skill that was asked for.
   claim before Rival.choose_bid(chooser, _, _) { chooser.skill == skill }
 
-  // The chart is told that the game is over just when it was played to its end.
-  claim before chart.draw(_, is_over) { is_over == Session.play_day returned _ }
+  // Every chart is drawn under the claim about what it's told.
+  claim never uses chart.draw except [Session.play_and_chart]
 
   // Nothing gets around the claims of an auction or a step. The computer only tries moves on
   // copies.
@@ -43,31 +46,76 @@ pub fn run(seed: u32, skill: Skill) {
     Rival.choose_bid,
   ]
 
-  // The player is only heard within an auction or a step, so no bid can be taken early.
-  claim never uses Stdin except [Session.ask, io.stdin]
+  // The player is only heard within an auction or a step, or once a day is over, so no bid can be
+  // taken early.
+  claim never uses Stdin except [Session.ask, Session.wait_for_day, io.stdin]
   claim never uses Session.ask except [Session.hold_auction, Session.take_players_step]
 
   // The claim that keeps a sealed bid secret only watches `Console.print`.
   claim never uses Stdout except [Console.print]
   claim never uses Log
 
+  Console.print(words.title(seed, skill))
+  if days is some(length) { play_match(seed, skill, length) } else { play_single_game(seed, skill) }
+}
+
+fn play_single_game(seed: u32, skill: Skill) {
+  Console.print(words.help(:single_game))
+  var session = Session.new(seed, skill, :single_game, io.stdin())
+  session.play_and_chart()
+}
+
+fn play_match(seed: u32, skill: Skill, length: scoreboard.Length) {
+  Console.print(words.help(:match_day))
+  var board = Scoreboard.new(seed, length)
+  play_days(edit board, skill)
+  Console.print(words.match_result(board))
+}
+
+// Plays until the match is over, or the player leaves.
+fn play_days(edit board: Scoreboard, skill: Skill) {
+  require not board.is_over()
+
+  // Each day hands the reader on, since it may hold lines that were typed ahead.
+  var input = io.stdin()
+  loop {
+    Console.print(words.day_heading(board))
+    var session = Session.new(board.next_seed(), skill, :match_day, input)
+    session.play_and_chart()
+    if session.state.phase() is not :over(_) { return }
+
+    board.record(session.paths, session.state, chart.total_overpaid(session.turns, true))
+    Console.print(words.score(board))
+    if board.is_over() { return }
+
+    session.wait_for_day(board.next_day()) catch Quit(_) { return say_farewell() }
+    input = take session.input
+  }
+}
+
+fn say_farewell() { Console.print("\n{words.farewell}") }
+
+fn Session.new(seed: u32, skill: Skill, mode: Mode, take input: io.Reader) -> Session {
   var rng = random.new(seed)
   paths = web.generate(edit rng)
-  needs = Estimate.new(paths)
-  var session = Session {
+  needs = Estimate.new(paths, mode)
+  Session {
     paths,
     estimate: needs,
     rival: Rival.new(paths, needs, skill),
     rng,
-    input: io.stdin(),
+    input,
     state: Game.new(),
   }
+}
 
-  Console.print(words.title(seed, skill))
-  Console.print(words.help)
-  session.play_day() catch Quit(_) { Console.print("\n{words.farewell}") }
-  if not session.turns.is_empty() {
-    Console.print("\n{chart.draw(session.turns, session.state.phase() is :over(_))}")
+fn Session.play_and_chart(edit self) {
+  // The chart is told that the game is over just when it was played to its end.
+  claim before chart.draw(_, is_over) { is_over == Session.play_day returned _ }
+
+  @play_day() catch Quit(_) { say_farewell() }
+  if not @turns.is_empty() {
+    Console.print("\n{chart.draw(@turns, @state.phase() is :over(_))}")
   }
 }
 
@@ -130,7 +178,7 @@ fn Session.hold_auction(edit self) {
 
   sealed = @rival.choose_bid(@state, edit @rng)
   Console.print(words.turn_heading(@state))
-  Console.print(words.scene(@paths, @state))
+  Console.print(words.scene(@paths, @state, @estimate.mode))
   bid = @ask_bid()
   @open_bids(Amounts { player: bid, computer: sealed })
 }
@@ -139,11 +187,11 @@ fn Session.hold_auction(edit self) {
 // random numbers that chose it.
 spec fn is_public(session: Session, text: Str) -> Bool {
   text == words.turn_heading(session.state)
-    or text == words.scene(session.paths, session.state)
+    or text == words.scene(session.paths, session.state, session.estimate.mode)
     or text == words.bid_prompt(session.state)
     or text == words.bad_bid(session.state)
     or text == words.hint(session.paths, session.estimate, session.state)
-    or text == words.help_again
+    or text == words.help_again(session.estimate.mode)
 }
 
 fn Session.open_bids(edit self, bids: Amounts) {
@@ -252,20 +300,42 @@ fn Session.ask(edit self, prompt: Str) -> Text {
   claim @is_unchanged_from(old self)
 
   loop {
-    Console.print(prompt)
-    line = @input.read_line() else fail Quit {}
-    answer = unicode.trim(line.utf8_lossy()).lower_ascii()
+    answer = read_answer(edit @input, prompt)
     match answer {
-      "quit" => fail Quit {}
       "hint" => Console.print(words.hint(@paths, @estimate, @state))
-      "help" | "?" => Console.print(words.help_again)
+      "help" | "?" => Console.print(words.help_again(@estimate.mode))
       "" => {}
       else => return answer
     }
   }
 }
 
+fn Session.wait_for_day(edit self, day: Int) {
+  proved require @state.phase() is :over(_)
+
+  loop {
+    match read_answer(edit @input, words.next_day_prompt(day)) {
+      "next" => return
+      "help" | "?" => Console.print(words.help_again(@estimate.mode))
+      else => {}
+    }
+  }
+}
+
+fn read_answer(edit input: io.Reader, prompt: Str) -> Text {
+  Console.print(prompt)
+  line = input.read_line() else fail Quit {}
+  answer = unicode.trim(line.utf8_lossy()).lower_ascii()
+  if answer == "quit" { fail Quit {} }
+  answer
+}
+
 fn Session.announce(self, ending: Ending) {
-  Console.print(words.scene(@paths, @state))
-  Console.print("\n{words.ending(ending)}")
+  Console.print(words.scene(@paths, @state, @estimate.mode))
+  said = match @estimate.mode {
+    :single_game => words.ending(ending)
+    :match_day => words.day_ending(scoring.outcome_at(@paths, @state.donkey))
+  }
+
+  Console.print("\n{said}")
 }

@@ -57,7 +57,9 @@ pub fn script_for(seed: u32, skill: Skill, moves: [Move], max_lines: Int = 1000)
     lines_left: max_lines,
   }
 
-  referee.say("THE UNDECIDED DONKEY\nWeb {seed}. Buridan looks {skill.name} today.\n\n{words.help}")
+  referee.say(
+    "THE UNDECIDED DONKEY\nWeb {seed}. Buridan looks {skill.name} today.\n\n{words.help(:single_game)}"
+  )
   var is_over = true
   referee.play(moves) catch Left(_) {
     is_over = false
@@ -175,7 +177,7 @@ fn Referee.digress(edit self, aside: Aside, prompt: Str, advice: Str, wrong: Str
     :blank => @answer(prompt, " ")
     :help => {
       @answer(prompt, "?")
-      @say("\n{words.help}\n")
+      @say("\n{words.help(:single_game)}\n")
     }
     :refused => {
       @answer(prompt, wrong)

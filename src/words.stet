@@ -3,22 +3,38 @@ import ./estimate { Estimate }
 import ./game { Amounts, Ending, Game }
 import ./map
 import ./rival { Skill }
+import ./scoreboard { Scoreboard }
+import ./scoring { Mode, Outcome }
 import ./web { Spot, Web }
 
-pub const help = """
-  A donkey stands between two haystacks, and can't choose. Lead it HOME before
-  Farmer Buridan leads it to his own, at RIVAL.
+pub fn help(mode: Mode) -> Text {
+  """
+    A donkey stands between two haystacks, and can't choose. Lead it HOME before
+    Farmer Buridan leads it to his own, at RIVAL.
 
-  Each turn you both bid carrots in secret. The higher bidder pays the other,
-  and leads the donkey one step. On a tie it stays put, and eats a carrot from
-  each of you. If it's still undecided at nightfall, nobody wins.
+    Each turn you both bid carrots in secret. The higher bidder pays the other,
+    and leads the donkey one step. On a tie it stays put, and eats a carrot from
+    each of you. {if mode == :match_day { match_rules } else { single_game_rules }}
 
-  The donkey is drawn like (I). A path with an arrow only runs that way.
-  Type hint to see the purse that you need at every junction, help to read
-  this again, or quit to leave.
+    The donkey is drawn like (I). A path with an arrow only runs that way.
+    Type hint to see the purse that you need at every junction, help to read
+    this again, or quit to leave.
+    """
+}
+
+const single_game_rules = "If it's still undecided at nightfall, nobody wins."
+
+const match_rules = """
+  Night falls after 20 turns.
+
+  This is a match, and each day starts afresh on a new web, with 50 carrots
+  each. A haystack scores 2 points for its owner. At nightfall, the farmer whose
+  haystack is fewer steps from the donkey scores 1. If the steps are equal,
+  nobody scores. The most points win the match, which ends early if the farmer
+  who is behind can't draw level. Between days, type next to go on.
   """
 
-pub const help_again = "\n{help}\n"
+pub fn help_again(mode: Mode) -> Text { "\n{help(mode)}\n" }
 
 pub fn title(seed: u32, skill: Skill) -> Text {
   "THE UNDECIDED DONKEY\nWeb {seed}. Buridan looks {skill.name} today.\n"
@@ -41,9 +57,14 @@ pub fn turn_heading(state: Game) -> Text {
   "\n== Turn {turn} of {game.turns_in_a_day}, {daylight(state)} =="
 }
 
-pub fn scene(paths: Web, state: Game) -> Text {
+pub fn scene(paths: Web, state: Game, mode: Mode) -> Text {
   purses = "You {state.purses.player}, Buridan {state.purses.computer}, eaten {state.eaten}"
-  "\n{map.draw(paths, state.donkey)}\n\nCarrots: {purses}."
+  view = "\n{map.draw(paths, state.donkey)}\n\nCarrots: {purses}."
+  if mode == :single_game or web.is_haystack(state.donkey) { return view }
+
+  ours = scoring.steps_to_haystack(paths, state.donkey, :player)
+  his = scoring.steps_to_haystack(paths, state.donkey, :computer)
+  "{view}\nSteps: {ours} to HOME, {his} to RIVAL."
 }
 
 pub fn hint(paths: Web, estimate: Estimate, state: Game) -> Text {
@@ -108,3 +129,32 @@ pub table ending(how: Ending) -> Str {
 }
 
 pub const farewell = "You leave the donkey to its thoughts."
+
+pub fn day_heading(board: Scoreboard) -> Text {
+  "\nDay {board.next_day()} of {board.length}. Web {board.next_seed()}."
+}
+
+pub table day_ending(outcome: Outcome) -> Str {
+  :haystack(:player)   => "The donkey has decided: it was your hay all along. You score 2."
+  :haystack(:computer) => "The donkey buries its nose in Buridan's hay. Buridan scores 2."
+  :nearer(:player)     => "Night falls with the donkey nearer to HOME. You score 1."
+  :nearer(:computer)   => "Night falls with the donkey nearer to RIVAL. Buridan scores 1."
+  :level               => "Night falls with the donkey equally near both haystacks. Nobody scores."
+}
+
+pub fn score(board: Scoreboard) -> Text { "\nScore: {both_scores(board)}." }
+
+fn both_scores(board: Scoreboard) -> Text {
+  "You {board.score(:player)}, Buridan {board.score(:computer)}"
+}
+
+pub fn next_day_prompt(day: Int) -> Text { "Type next for day {day}, or quit." }
+
+pub fn match_result(board: Scoreboard) -> Text {
+  if not board.is_over() { return "\nThe match is unfinished: {both_scores(board)}." }
+
+  (ours, his) = (board.score(:player), board.score(:computer))
+  if ours > his { return "\nYou win the match, {ours} to {his}." }
+  if his > ours { return "\nBuridan wins the match, {his} to {ours}." }
+  "\nThe match is drawn, {ours} to {his}."
+}

@@ -1,5 +1,5 @@
 import ./game { Carrots }
-import ./helpers { after_ties, bids, lead }
+import ./helpers { after_ties, bids, ended_at, lead, web_of }
 
 fn said_after(before: Game, ours: Carrots, his: Carrots) -> Text {
   var after = copy before
@@ -44,4 +44,18 @@ test heading_of {
   17 => "== Turn 17 of 20, dusk =="
   19 => "== Turn 19 of 20, dusk =="
   20 => "== Turn 20 of 20, last light =="
+}
+
+test "a match shows the steps to each haystack, while the donkey is at a junction" {
+  expect scene(web_of(2), ended_at("O"), :match_day)
+    .ends_with("eaten 38.\nSteps: 3 to HOME, 5 to RIVAL.")
+  expect scene(web_of(2), ended_at(each("HOME", "RIVAL")), :match_day).ends_with("eaten 38.")
+  expect scene(web_of(2), ended_at("O"), :single_game).ends_with("eaten 38.")
+}
+
+test "the help gives the nightfall rule that applies, and fits the screen" {
+  mode = each(Mode.all)
+  expect help(mode).contains("nobody wins") == (mode == :single_game)
+  expect help(mode).contains("This is a match") == (mode == :match_day)
+  expect help(mode).lines().all(line => line.size <= 80)
 }
