@@ -344,3 +344,18 @@ test "help and leaving work between days" with scenarios {
     expect printed.ends_with("\nThe match is unfinished: You 0, Buridan 2.\n")
   })
 }
+
+test "the closing table has a row for each finished day, and none for one that's cut short"
+    with scenarios {
+  with_tool(() => {
+    later = each("", "next\n", "next\n0\nquit\n")
+    expect transcript("--seed 4294967295 --days 2", lost_day + later).lines().last_items(6) == [
+      "THE MATCH",
+      "",
+      "Day         Web  Turns  Ended  You  Buridan  Overpaid",
+      "  1  4294967295      3  RIVAL    0        2         0",
+      "",
+      "The match is unfinished: You 0, Buridan 2.",
+    ]
+  })
+}

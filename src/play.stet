@@ -69,6 +69,7 @@ fn play_match(seed: u32, skill: Skill, length: scoreboard.Length) {
   Console.print(words.help(:match_day))
   var board = Scoreboard.new(seed, length)
   play_days(edit board, skill)
+  if not board.days.is_empty() { Console.print(words.match_table(board.days)) }
   Console.print(words.match_result(board))
 }
 

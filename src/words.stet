@@ -150,6 +150,25 @@ fn both_scores(board: Scoreboard) -> Text {
 
 pub fn next_day_prompt(day: Int) -> Text { "Type next for day {day}, or quit." }
 
+pub fn match_table(days: [scoreboard.Day]) -> Text {
+  var text = "\nTHE MATCH\n\nDay         Web  Turns  Ended  You  Buridan  Overpaid"
+  for at, day in days {
+    cells = [
+      "{at + 1}".pad_start(3),
+      "{day.seed}".pad_start(10),
+      "{day.turns}".pad_start(5),
+      map.name(day.donkey).pad_start(5),
+      "{day.outcome.points(:player)}".pad_start(3),
+      "{day.outcome.points(:computer)}".pad_start(7),
+      "{day.overpaid}".pad_start(8),
+    ]
+
+    text += "\n{cells.join("  ")}"
+  }
+
+  text
+}
+
 pub fn match_result(board: Scoreboard) -> Text {
   if not board.is_over() { return "\nThe match is unfinished: {both_scores(board)}." }
 
