@@ -1,7 +1,7 @@
 // These tests run the real main on a simulated machine.
 import server/scenarios { becomes_true, run_command, start_command }
 import ./game { Carrots, Turns }
-import ./referee { Aside, Move, script_for }
+import ./referee { Aside, Move, match_script_for, script_for }
 
 fn with_tool(scene: fn()) { scenarios.run(main, autostart: false, scene) }
 
@@ -357,5 +357,101 @@ test "the closing table has a row for each finished day, and none for one that's
       "",
       "The match is unfinished: You 0, Buridan 2.",
     ]
+  })
+}
+
+fn refereed_match(seed: u32, skill: Skill, days: [List<Move>], max_lines: Int = 1000) -> Text {
+  script = match_script_for(seed, skill, days, max_lines)
+  printed = transcript("--seed {seed} --rival {skill.name} --days {days.size}", script.input)
+  expect printed.split('\n').list() == script.output.split('\n').list()
+  printed
+}
+
+data DayPlan { opening_ties: Turns, moves: [Move; 20] }
+
+fn DayPlan.all_moves(self) -> List<Move> { ties(@opening_ties) + @moves[@opening_ties..] }
+
+test "a whole match prints just what the referee expects" (
+  seed: u32,
+  skill: Skill,
+  length: scoreboard.Length,
+  plans: [DayPlan; 9],
+) with scenarios {
+  with_tool(() => {
+    printed = refereed_match(seed, skill, plans[..length].map(plan => plan.all_moves()))
+    expect not printed.contains("unfinished")
+  })
+}
+
+// These do as they're named against a dozy Buridan, on webs 1 to 8.
+fn day_to_home() -> List<Move> { List.filled(20, Move { bid: :careful, aside: :hint }) }
+fn day_won_at_nightfall() -> List<Move> { ties(17) + day_to_home() }
+fn day_to_rival() -> List<Move> { List.filled(20, Move { bid: :exactly(0) }) }
+
+test "a match stops once its winner is certain, and goes on while it could be drawn"
+    with scenarios {
+  with_tool(() => {
+    won = refereed_match(2, :dozy, [day_to_home(), day_won_at_nightfall(), day_to_rival()])
+    expect won.ends_with("\nYou win the match, 3 to 0.\n") and not won.contains("day 3")
+
+    drawn =
+      refereed_match(2, :dozy, [day_won_at_nightfall(), day_won_at_nightfall(), day_to_rival()])
+    expect drawn.ends_with("\nThe match is drawn, 2 to 2.\n")
+
+    lost = refereed_match(2, :dozy, [day_won_at_nightfall(), day_to_rival(), day_to_rival()])
+    expect lost.ends_with("\nBuridan wins the match, 4 to 1.\n")
+  })
+}
+
+test "nine days of ties score nothing" with scenarios {
+  with_tool(() => {
+    printed = refereed_match(4_294_967_290, :shrewd, List.filled(9, ties(20)))
+    expect printed.count("Nobody scores.") == 9 and printed.ends_with("drawn, 0 to 0.\n")
+  })
+}
+
+test "a whole purse for the nightfall point isn't overpaid, unless the player leaves"
+    with scenarios {
+  with_tool(() => {
+    // Selling one step and buying it back leaves the player richer.
+    moves = [Move { bid: :just_under }, Move { bid: :just_over }] + ties(17)
+    day = moves + [Move { bid: :exactly(100), aside: :hint }]
+    (_, some(ending)) =
+      refereed_match(2, :dozy, [day]).cut_text("Turn 20") else panic("it was short")
+    expect ending.contains("You pay him") and ending.contains("You score 1.")
+    expect ending.lines().any(line => line.starts_with("  20 ") and line.ends_with("="))
+
+    left = refereed_match(2, :dozy, [day], max_lines: 22)
+    expect left.lines().any(line => line.starts_with("  20 ") and line.has('#'))
+    expect left.ends_with("\nThe match is unfinished: You 0, Buridan 0.\n")
+  })
+}
+
+test "quit and the end of input leave the whole match, at any prompt" with scenarios {
+  with_tool(() => {
+    day = [Move { bid: :exactly(30) }] + day_to_rival()
+    script = match_script_for(2, :dozy, List.filled(9, day), each(0..20))
+    expect transcript("--seed 2 --days 9", script.input + each("", "quit\nnext\n0\n"))
+      == script.output
+    expect script.output.contains("The match is unfinished")
+  })
+}
+
+// What's printed between a day's heading and its score.
+fn day_in(printed: Str, heading: Str) -> Text {
+  (_, some(rest)) = printed.cut_text(heading) else panic("that day wasn't played")
+  rest.cut_text("\nScore: ").0
+}
+
+test "a later day plays as a match of one day does on its number" (
+  seed: u32,
+  skill: Skill,
+  first: DayPlan,
+  second: DayPlan,
+) with scenarios {
+  with_tool(() => {
+    both = refereed_match(seed, skill, [first.all_moves(), second.all_moves()])
+    alone = refereed_match(seed +% 1, skill, [second.all_moves()])
+    expect day_in(both, "Day 2 of 2.") == day_in(alone, "Day 1 of 1.")
   })
 }

@@ -1,4 +1,4 @@
-// Plays a game on paper, to work out what to type and every line that the program should print.
+// Plays a game or a match on paper, to work out what to type and every line that should be printed.
 //
 // It keeps its own books, and has its own wording and estimate. It only borrows what has tests of
 // its own: the web, the computer's choices, the help, the turn's heading and the two drawings.
@@ -10,6 +10,7 @@ import ./helpers { bids }
 import ./map
 import ./plain { Needs, Position, home, rival_haystack }
 import ./rival { Rival, Skill }
+import ./scoring { Mode }
 import ./web { Spot, Web }
 import ./words
 
@@ -31,6 +32,7 @@ pub data Script { input: Text, output: Text }
 type Left {}
 
 type Referee {
+  mode: Mode,
   paths: Web,
   needs: Needs,
   rival: Rival,
@@ -41,33 +43,115 @@ type Referee {
   // This is only kept to show to the computer and to head a turn.
   shadow: Game = Game.new(),
   turns: List<chart.Turn> = [],
-  script: Script = Script { input: "", output: "" },
+  script: Script,
+}
+
+const farewell = "\nYou leave the donkey to its thoughts."
+
+fn Referee.new(
+  seed: u32,
+  skill: Skill,
+  mode: Mode,
+  lines_left: Int,
+  take script: Script,
+) -> Referee {
+  var rng = random.new(seed)
+  paths = web.generate(edit rng)
+  rival = Rival.new(paths, Estimate.new(paths, mode), skill)
+  Referee { mode, paths, needs: Needs.new(paths, mode), rival, rng, lines_left, script }
+}
+
+fn opening(seed: u32, skill: Skill, mode: Mode) -> Script {
+  title = "THE UNDECIDED DONKEY\nWeb {seed}. Buridan looks {skill.name} today."
+  Script { input: "", output: "{title}\n\n{words.help(mode)}\n" }
 }
 
 // The input ends after `max_lines`, or when the moves run out.
 pub fn script_for(seed: u32, skill: Skill, moves: [Move], max_lines: Int = 1000) -> Script {
-  var rng = random.new(seed)
-  paths = web.generate(edit rng)
-  rival = Rival.new(paths, Estimate.new(paths), skill)
-  var referee = Referee {
-    paths,
-    needs: Needs.new(paths, :single_game),
-    rival,
-    rng,
-    lines_left: max_lines,
-  }
-
-  referee.say(
-    "THE UNDECIDED DONKEY\nWeb {seed}. Buridan looks {skill.name} today.\n\n{words.help(:single_game)}"
-  )
-  var is_over = true
-  referee.play(moves) catch Left(_) {
-    is_over = false
-    referee.say("\nYou leave the donkey to its thoughts.")
-  }
-
-  if not referee.turns.is_empty() { referee.say("\n{chart.draw(referee.turns, is_over)}") }
+  var referee =
+    Referee.new(seed, skill, :single_game, max_lines, opening(seed, skill, :single_game))
+  _ = referee.play_and_chart(moves)
   referee.script
+}
+
+// The same for a match, which is as long as the list of each day's moves.
+pub fn match_script_for(
+  first_seed: u32,
+  skill: Skill,
+  days: [List<Move>],
+  max_lines: Int,
+) -> Script {
+  start = opening(first_seed, skill, :match_day)
+  var referee = Referee.new(first_seed, skill, :match_day, max_lines, start)
+  var seed = first_seed, ours = 0, his = 0, rows = "", is_finished = false
+  for at, moves in days {
+    referee.say("\nDay {at + 1} of {days.size}. Web {seed}.")
+    if not referee.play_and_chart(moves) { break }
+
+    ours += referee.points_for(home)
+    his += referee.points_for(rival_haystack)
+    rows += referee.table_row(at + 1, seed)
+    referee.say("\nScore: You {ours}, Buridan {his}.")
+
+    days_left = days.size - at - 1
+    is_finished = days_left == 0 or min(ours, his) + 2 * days_left < max(ours, his)
+    if is_finished { break }
+    referee.answer("Type next for day {at + 2}, or quit.", "next") catch Left(_) {
+      referee.say(farewell)
+      break
+    }
+
+    seed = if seed == 4_294_967_295 { 0 } else { seed + 1 }
+    referee = Referee.new(seed, skill, :match_day, referee.lines_left, referee.script)
+  }
+
+  if rows != "" {
+    referee.say("\nTHE MATCH\n\nDay         Web  Turns  Ended  You  Buridan  Overpaid{rows}")
+  }
+
+  referee.say(last_line(is_finished, ours, his))
+  referee.script
+}
+
+fn last_line(is_finished: Bool, ours: Int, his: Int) -> Text {
+  if not is_finished {
+    return "\nThe match is unfinished: You {ours}, Buridan {his}."
+  }
+
+  if ours == his { return "\nThe match is drawn, {ours} to {his}." }
+  winner = if ours > his { "You win" } else { "Buridan wins" }
+  "\n{winner} the match, {max(ours, his)} to {min(ours, his)}."
+}
+
+fn Referee.points_for(self, goal: Spot) -> Int { plain.points(@paths, @now.donkey, goal) }
+
+fn Referee.table_row(self, day: Int, seed: u32) -> Text {
+  overpaid = @turns[..@turns.size - 1]
+    .filter(turn => turn.bids.player > max(turn.bids.computer, turn.price))
+    .sum(turn => turn.bids.player - turn.price)
+  cells: List<(Text, Int)> = [
+    ("{day}", 3),
+    ("{seed}", 12),
+    ("{@turns.size}", 7),
+    (map.name(@now.donkey), 7),
+    ("{@points_for(home)}", 5),
+    ("{@points_for(rival_haystack)}", 9),
+    ("{overpaid}", 10),
+  ]
+
+  "\n" + cells.map(((text, width)) => text.pad_start(width)).join("")
+}
+
+// Returns whether the game was played to its end.
+fn Referee.play_and_chart(edit self, moves: [Move]) -> Bool {
+  var is_over = true
+  @play(moves) catch Left(_) {
+    is_over = false
+    @say(farewell)
+  }
+
+  if not @turns.is_empty() { @say("\n{chart.draw(@turns, is_over)}") }
+  is_over
 }
 
 fn Referee.play(edit self, moves: [Move]) {
@@ -78,6 +162,7 @@ fn Referee.play(edit self, moves: [Move]) {
   }
 
   @show_scene()
+  if @mode == :match_day { return @say(@day_ending()) }
   @say(
     if @now.donkey == home {
       "\nThe donkey has decided: it was your hay all along. You win!"
@@ -87,6 +172,17 @@ fn Referee.play(edit self, moves: [Move]) {
       "\nNight falls, and the donkey dozes off, still undecided. It's a draw."
     }
   )
+}
+
+fn Referee.day_ending(self) -> Text {
+  match (@points_for(home), @points_for(rival_haystack)) {
+    (2, 0) => "\nThe donkey has decided: it was your hay all along. You score 2."
+    (0, 2) => "\nThe donkey buries its nose in Buridan's hay. Buridan scores 2."
+    (1, 0) => "\nNight falls with the donkey nearer to HOME. You score 1."
+    (0, 1) => "\nNight falls with the donkey nearer to RIVAL. Buridan scores 1."
+    (0, 0) => "\nNight falls with the donkey equally near both haystacks. Nobody scores."
+    else => panic("both farmers scored")
+  }
 }
 
 fn Referee.play_turn(edit self, move: Move) {
@@ -177,7 +273,7 @@ fn Referee.digress(edit self, aside: Aside, prompt: Str, advice: Str, wrong: Str
     :blank => @answer(prompt, " ")
     :help => {
       @answer(prompt, "?")
-      @say("\n{words.help(:single_game)}\n")
+      @say("\n{words.help(@mode)}\n")
     }
     :refused => {
       @answer(prompt, wrong)
@@ -199,6 +295,10 @@ fn Referee.need_at(self, spot: Spot) -> Text {
 fn Referee.show_scene(edit self) {
   @say("\n{map.draw(@paths, @now.donkey)}\n")
   @say("Carrots: You {@now.ours}, Buridan {@now.his}, eaten {100 - @now.ours - @now.his}.")
+  if @mode == :match_day and @now.donkey != home and @now.donkey != rival_haystack {
+    to_home = plain.steps(@paths, @now.donkey, home)
+    @say("Steps: {to_home} to HOME, {plain.steps(@paths, @now.donkey, rival_haystack)} to RIVAL.")
+  }
 }
 
 fn Referee.answer(edit self, prompt: Str, line: Str) {

@@ -15,6 +15,11 @@ seed=$(sed -n 's/^Web \([0-9]*\)\..*/\1/p' first)
 "$PROGRAM" --seed "$seed" < bids > second
 cmp first second
 
+# Answers that were typed ahead carry over from day to day.
+for day in 1 2 3 4 5 6 7 8 9; do cat bids; echo next; done > days
+cat days | "$PROGRAM" --seed 1 --days 9 > out
+[ "$(tail -n 1 out)" = 'Buridan wins the match, 10 to 0.' ]
+
 # A huge line and bytes that aren't text are only bad bids.
 { head -c 20000000 /dev/zero | tr '\0' 9; printf '\n\377\376\n15\r\n'; } | "$PROGRAM" --seed 2 > out
 [ "$(grep -c 'Bid a whole number' out)" = 2 ]
