@@ -35,7 +35,11 @@ fn overpayments(turns: [Turn], is_over: Bool) -> List<Int> {
   List.filled_by(turns.size, at => overpayment(turns[at], is_over and at == turns.size - 1))
 }
 
-pub fn total_overpaid(turns: [Turn], is_over: Bool) -> Int { overpayments(turns, is_over).sum() }
+pub fn total_overpaid(turns: [Turn], is_over: Bool) -> Int {
+  claim result == range_list(0, turns.size).sum(at => paid_too_much(turns, at, is_over))
+
+  overpayments(turns, is_over).sum()
+}
 
 pub fn draw(turns: [Turn], is_over: Bool) -> Text {
   require not turns.is_empty()

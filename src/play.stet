@@ -32,8 +32,13 @@ pub fn run(seed: u32, skill: Skill, days: scoreboard.Length?) {
   // Every bid of the computer's is made with the skill that was asked for.
   claim before Rival.choose_bid(chooser, _, _) { chooser.skill == skill }
 
-  // Every chart is drawn under the claim about what it's told.
+  // A match has the seed and the length that were asked for, and only there does nightfall count.
+  claim before Scoreboard.new(first_seed, length) { first_seed == seed and days == length }
+  claim before Estimate.new(_, mode) { (mode == :match_day) == (days is not none) }
+
+  // Nothing gets around the claims about what the chart and the scoreboard are told.
   claim never uses chart.draw except [Session.play_and_chart]
+  claim never uses Scoreboard.record except [play_days]
 
   // Nothing gets around the claims of an auction or a step. The computer only tries moves on
   // copies.
@@ -66,6 +71,13 @@ fn play_single_game(seed: u32, skill: Skill) {
 }
 
 fn play_match(seed: u32, skill: Skill, length: scoreboard.Length) {
+  // The last line goes by the days that were played.
+  claim if succeeds {
+    last play_days(played, _) returned _
+      and last Console.print(text) returned _
+      and text == words.match_result(played)
+  }
+
   Console.print(words.help(:match_day))
   var board = Scoreboard.new(seed, length)
   play_days(edit board, skill)
@@ -77,9 +89,40 @@ fn play_match(seed: u32, skill: Skill, length: scoreboard.Length) {
 fn play_days(edit board: Scoreboard, skill: Skill) {
   require not board.is_over()
 
+  // The match is over unless the player left, and no day begins once it's over.
+  claim if succeeds { board.is_over() != read_answer failed Quit(_) }
+  claim before Session.play_day {
+    not Session.play_day called
+      or (last Scoreboard.record(scored) returned _ and not scored.is_over())
+  }
+
+  // Each day is a new game, on the next number.
+  claim before Session.play_day(session) { session.state == Game.new() }
+  claim before Session.new(seed, _, _, _) {
+    seed == ((old board).next_seed() + Session.play_day.calls.size) % 4_294_967_296
+  }
+
+  // Each finished day scores once, just as it ended. One that's cut short doesn't score.
+  claim board.days.size
+    == old board.days.size
+      + Session.play_day.calls.size
+      - if Session.play_day failed { 1 } else { 0 }
+  claim before Scoreboard.record(_, paths, state, overpaid) {
+    Session.play_day.calls.size == Scoreboard.record.calls.size + 1
+      and last Session.play_day(played) returned _
+      and identical(paths, played.paths)
+      and state == played.state
+      and overpaid == chart.total_overpaid(played.turns, true)
+  }
+
   // Each day hands the reader on, since it may hold lines that were typed ahead.
   var input = io.stdin()
   loop {
+    invariant not board.is_over() and read_answer never failed
+    invariant Session.play_day.calls.size == Scoreboard.record.calls.size
+    invariant not Session.play_day called
+      or (last Scoreboard.record(scored) returned _ and identical(scored, board))
+
     Console.print(words.day_heading(board))
     var session = Session.new(board.next_seed(), skill, :match_day, input)
     session.play_and_chart()
@@ -123,6 +166,8 @@ fn Session.play_and_chart(edit self) {
 fn Session.play_day(edit self) {
   // Unless the player leaves, the game is played to its end, and that ending is the one announced.
   claim succeeds == (@state.phase() is :over(_))
+  claim succeeds == read_answer never failed
+  claim (fails Quit(_)) == read_answer failed Quit(_)
   claim if succeeds {
     any Session.announce(_, ending) returned _ { @state.phase() == :over(ending) }
   }
@@ -313,6 +358,7 @@ fn Session.ask(edit self, prompt: Str) -> Text {
 
 fn Session.wait_for_day(edit self, day: Int) {
   proved require @state.phase() is :over(_)
+  claim succeeds == last read_answer returned "next"
 
   loop {
     match read_answer(edit @input, words.next_day_prompt(day)) {
