@@ -17,7 +17,7 @@ have 20 turns to lead it HOME before Farmer Buridan, the computer, leads it to R
 
 You each start with 50 carrots, and each turn you both bid in secret. The higher bidder pays the
 other, and leads the donkey one step. On a tie it stays put, and eats a carrot from each of you.
-Nightfall is a draw. Afterward, a chart shows where you overpaid.
+In a single game, nightfall is a draw. Afterward, a chart shows where you overpaid.
 
 ## Playing
 
@@ -25,6 +25,7 @@ Nightfall is a draw. Afterward, a chart shows where you overpaid.
     tmp/main                             # a new web, against a dozy Buridan
     tmp/main --rival shrewd              # dozy, canny or shrewd
     tmp/main --seed 2                    # the web above
+    tmp/main --days 3                    # a match, of 1 to 9 days
     printf '20\ne\nquit\n' | tmp/main --seed 2
 
 Type a number to bid, and a junction's letter, or `home`, to step. At any prompt, `hint` shows the
@@ -38,9 +39,23 @@ step is never worth more than you can spare.
 The computer draws one of the bids that risk the least, and the better its skill, the less it will
 risk. Being outbid for more than a step is worth is how you get rich enough to win.
 
+## A match
+
+With `--days N` you play a game a day, each on the next web's number and with fresh purses. A
+haystack scores 2 for its owner. At nightfall, the farmer whose haystack is fewer steps from the
+donkey scores 1, and if the steps are equal, nobody does. They follow the arrows, and are shown below
+the carrots.
+
+Hints, prices and the chart go by the purse that wins the day in either way, which is 0 where you win
+whoever leads. Buridan plays for the nightfall point too.
+
+Each day ends with its chart and the score, and `next` begins another. The match ends after day N, or
+once the farmer who is behind couldn't draw level. A table of the finished days closes it, even if
+you quit.
+
 ## What's proved
 
-The rules of play:
+The rules of play, in a single game and on each day of a match:
 
 - The carrots held and the carrots eaten always add up to 100.
 - A pair of bids is accepted exactly when it's time to bid and both farmers can afford theirs. The
@@ -49,15 +64,15 @@ The rules of play:
   along a path. On a tie it stays put, and each purse that isn't empty loses one carrot.
 - The game goes on, whatever is in the purses, until the donkey is at a haystack or all 20 turns are
   used. There's never a 21st auction, and a step that was paid for is still taken. A farmer wins
-  just when the donkey is at their own haystack.
+  outright just when the donkey is at their own haystack.
 - The purses start equal, and every web's paths are the same when it's turned halfway around, which
   swaps the haystacks and keeps the start.
 
 The game at the terminal:
 
 - In each auction the computer chooses once, before you're asked, with the skill that `--rival`
-  named. That's the bid that is opened. You're only asked within an auction or a step, and nothing
-  but its own bids moves its random numbers on during the day.
+  named. That's the bid that is opened. You're only asked within an auction or a step, or once a
+  day is over, and nothing but its own bids moves its random numbers on during the day.
 - While its bid is sealed, all that's printed is the heading, the map and purses, the prompt, a
   refusal, a hint or the help. None of those is worked out from that bid or from the random numbers
   that chose it. The seed, which decides those numbers, is printed before play starts.
@@ -70,6 +85,20 @@ The game at the terminal:
   when the game was played to its end.
 - The purse that you're told you need is never more than the carrots in play. A price is never more
   than it takes to outbid the computer.
+
+A match:
+
+- A haystack scores 2 for its owner. Elsewhere the farmer with fewer steps to go scores 1, and equal
+  steps score nothing. No day scores for both. Counting the steps is only tested.
+- Each finished day is scored once, by where the donkey ended it, and adds just those points to the
+  score. A day that's cut short isn't scored.
+- Unless you leave or input can't be read, the match ends just when the days that you asked for are
+  used, or the farmer who is behind couldn't draw level. No day that's left unplayed could have
+  changed the winner.
+- Each day starts with the donkey at I, 50 carrots each and 20 turns, and is set up from the next
+  number.
+- The estimate is told to count nightfall just when `--days` was given.
+- The overpaid carrots that a day hands to the scoreboard are the sum of those that its chart counts.
 
 ## Where the proofs stop
 
@@ -84,8 +113,8 @@ tested.
 ## What's only tested
 
 - Splitting your input into answers, that any exit's name is accepted, and the wording of all that's
-  printed, such as whose carrot was eaten. A referee plays whole games on paper with its own books,
-  and the program has to print exactly the same lines.
+  printed, such as whose carrot was eaten. A referee plays whole games and matches on paper with
+  its own books, and the program has to print exactly the same lines.
 - That the map shows the paths that can be taken, which a test reads back from the drawing.
 - That the recorded turns all reach the chart, and its cells, bars and verdict.
 - The estimate, and so the figures in hints and in the chart. It's compared with a plain version on
@@ -94,4 +123,9 @@ tested.
 - That if you hold the purse you need and bid the price, you still hold enough after paying for your
   best step, or after being outbid.
 - How well the computer plays at each skill, including that it takes a sure win beside its haystack.
-- That a seed repeats a game, and the exit codes of the built program.
+- That on turn 20 of a match day it makes a bid that's sure to win if there is one, and takes a best
+  exit. That's compared with trying every pair of bids.
+- That where a match says you need 0, no steps or ties can lose you the day.
+- A match's closing table, and the winner that its last line names.
+- That a seed repeats a game, that a later day plays as `--days 1` does on its number, and the exit
+  codes of the built program.

@@ -8,7 +8,7 @@ import ./scoreboard
 data Options {
   rival: Skill = :dozy,      // how well the computer bids
   seed: u32?,                // play the web with this number
-  days: scoreboard.Length?,  // play a match of 1 to 9 days, where nightfall counts
+  days: scoreboard.Length?,  // play a match of this many days, where nightfall counts
 }
 
 Options is cli.Cli {
