@@ -43,8 +43,8 @@ risk. Being outbid for more than a step is worth is how you get rich enough to w
 
 With `--days N` you play a game a day, each on the next web's number and with fresh purses. A
 haystack scores 2 for its owner. At nightfall, the farmer whose haystack is fewer steps from the
-donkey scores 1, and if the steps are equal, nobody does. They follow the arrows, and are shown below
-the carrots.
+donkey scores 1, and if the steps are equal, nobody does. They follow the arrows, and are shown
+below the carrots.
 
 Hints, prices and the chart go by the purse that wins the day in either way, which is 0 where you win
 whoever leads. Buridan plays for the nightfall point too.

@@ -16,6 +16,8 @@ pub type Scoreboard {
 
 pub fn Scoreboard.new(first_seed: u32, length: Length) -> Scoreboard {
   claim result.days.is_empty() and not result.is_over()
+  claim result.first_seed == first_seed and result.length == length
+  claim result.score(:player) == 0 and result.score(:computer) == 0
 
   Scoreboard { first_seed, length, days: [] }
 }
