@@ -1,7 +1,11 @@
 # Notes
 
 ## Open questions
-None.
+- What should `fair` do when the step is worth more than you hold? The ticket has it bid the worth,
+  but nobody may bid more than they hold (rule 2). For now it's refused, just as that number is, and
+  you're asked again. It could bid your whole purse instead, but Yours would then differ from Worth.
+  With `--seed 2`, after `40` and `e`, you hold 10 and the step is worth 18. A player who always bids
+  the worth meets this in about 1 single game in 8 against dozy, and 4 in 5 against shrewd.
 
 ## Rules that must always hold
 1. The carrots that we hold and the carrots that were eaten add up to the starting supply.
@@ -15,6 +19,8 @@ None.
    farmer at most.
 9. Unless I leave, a match ends just when its days are used or its winner is certain.
 10. Rules 1 to 7 hold on each day of a match.
+11. A turn that I bid with `fair` is never charted as overpaid.
+12. The computer bids and steps the same whether I type `fair` or the number that it stood for.
 
 ## Other rules
 - On a tie, an empty purse feeds the donkey nothing.
@@ -30,6 +36,9 @@ None.
 - The donkey at a haystack wins for its owner, whoever led it there.
 - A bid or a step that isn't allowed is asked for again, and costs nothing. Answers ignore case and
   the spaces around them, and a blank line repeats the prompt. `?` means `help`.
+- At a bid, `fair` alone stands for what the step is worth, even 0: the figure that `hint` would give
+  and the chart shows. It prints no hint. If you hold less, it's refused like any other bad bid.
+- `fair` is only a bid. At a step it's refused, and between days it repeats the question.
 - The end of input counts as `quit`. Leaving early still shows the chart, if any bids were opened.
 - A step's worth is rounded down, and is never more than the computer's purse and one carrot. Beside
   a haystack the game is at stake, so the step is worth that much, or all that you hold if it's less.
