@@ -455,3 +455,86 @@ test "a later day plays as a match of one day does on its number" (
     expect day_in(both, "Day 2 of 2.") == day_in(alone, "Day 1 of 1.")
   })
 }
+
+fn lines_of(answers: Str) -> Text { answers.replace(" ", "\n") + "\n" }
+
+fn player_bids(printed: Str) -> List<Int> {
+  printed.lines().filter(line => line.starts_with("You bid ")).map(line => numbers_in(line)[0])
+}
+
+test "fair bids what the step is worth, just as if that number were typed" with scenarios {
+  with_tool(() => {
+    printed = transcript("--seed 2", "fair\ne\n FAIR \nh\nquit\n")
+    expect player_bids(printed) == [16, 18] and computer_bids(printed) == [14, 9]
+    expect printed.contains("You 16, Buridan 84") and not printed.contains("The purse that you")
+    expect printed.contains("14     16     16  =") and printed.contains("9     18     18  =")
+    expect printed.ends_with("You never overpaid.\n")
+    expect printed == transcript("--seed 2", lines_of("16 e 18 h quit"))
+  })
+}
+
+// This leads the donkey HOME on web 3, in a single game or a match.
+const fair_day = "fair fair E fair H fair fair E fair H fair fair fair E fair H fair HOME"
+
+test "fair at every bid can win a game" with scenarios {
+  with_tool(() => {
+    printed = transcript("--seed 3", lines_of(fair_day))
+    expect player_bids(printed) == [8, 17, 17, 30, 8, 17, 36, 8, 12, 18, 42]
+    expect printed.contains("You win!") and printed.ends_with("You never overpaid.\n")
+  })
+}
+
+test "fair follows a match's prices, with or without a hint first" with scenarios {
+  with_tool(() => {
+    answers = lines_of(each("fair", "hint fair"))
+    expect transcript("--seed 9", answers).contains("You bid 14, and Buridan bid 8.")
+    expect transcript("--seed 9 --days 1", answers).contains("You bid 13, and Buridan bid 7.")
+  })
+}
+
+test "fair bids 0 for a step that's worth nothing" with scenarios {
+  with_tool(() => {
+    printed = transcript("--seed 57 --rival shrewd", lines_of("fair fair"))
+    expect player_bids(printed) == [0, 0] and computer_bids(printed) == [0, 1]
+    expect printed.contains("bid 0.\nThe donkey stands still, and eats a carrot from each.")
+  })
+}
+
+test "only the word fair alone is a bid, and it's never a step" with scenarios {
+  with_tool(() => {
+    printed = transcript("--seed 2", "fair 2\nfairly\nfair\nfair\ne\n")
+    expect printed.count("You hold 50 carrots. Bid a whole number from 0 to 50.") == 2
+    expect player_bids(printed) == [16]
+
+    question = "Where do you lead the donkey? (E, F, L, M)\n"
+    (_, some(later)) = printed.cut_text(
+      "{question}No path leads there from I.\n{question}\n== Turn 2 "
+    ) else panic("the step wasn't asked for again")
+    expect later.contains("(E)") and later.contains("Carrots: You 34, Buridan 66, eaten 0.")
+  })
+}
+
+test "fair between days repeats the question, and isn't kept for the next day" with scenarios {
+  with_tool(() => {
+    printed = transcript("--seed 3 --days 2", lines_of("{fair_day} fair next"))
+    expect player_bids(printed) == [8, 16, 16, 31, 8, 16, 39, 8, 6, 12, 24]
+
+    question = "Type next for day 2, or quit.\n"
+    (_, some(second)) = printed.cut_text("Score: You 2, Buridan 0.\n{question.repeat(2)}\nDay 2")
+      else panic("day 2 didn't begin")
+    expect second.contains("Carrots: You 50, Buridan 50, eaten 0.")
+    expect second.contains("What's yours? (0 to 50)\n\nYou leave the donkey")
+  })
+}
+
+test "fair is refused just when the step is worth more than the player holds" with scenarios {
+  with_tool(() => {
+    held = each(0, 10, 17, 18, 19)
+    start = "{50 - held} e hint"
+    printed = transcript("--seed 2", lines_of("{start} fair 0"))
+    expect printed.contains("You hold {held}. This step is worth up to 18 carrots.")
+    expect printed.contains("Bid a whole number from 0 to {held}.") == (held < 18)
+    expect player_bids(printed)[1] == if held < 18 { 0 } else { 18 }
+    expect printed == transcript("--seed 2", lines_of("{start} 18 0"))
+  })
+}

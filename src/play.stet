@@ -308,23 +308,32 @@ spec fn Session.is_unchanged_from(self, earlier: Session) -> Bool {
     and identical(@estimate, earlier.estimate)
 }
 
+// The number that an answer stands for, by NOTES.md.
+spec fn Session.number_meant(self, answer: Str) -> Int? {
+  if answer == "fair" { @estimate.fair_price(@paths, @state) } else { answer.to_int() }
+}
+
 fn Session.ask_bid(edit self) -> Carrots {
+  require @state.phase() == :bidding
   claim @is_unchanged_from(old self)
 
-  // The bid is the number that was typed, and only one that the player can't afford is refused.
+  // The bid is the number that was meant, and only one that the player can't afford is refused.
   claim if succeeds {
-    last Session.ask returned answer and answer.to_int() == result
+    last Session.ask returned answer and (old self).number_meant(answer) == result
   }
 
   claim before Session.ask {
     every Session.ask returned answer {
-      not (answer.to_int() is some(bid) and 0 <= bid <= old @state.purses.player)
+      not ((old self).number_meant(answer) is some(bid) and 0 <= bid <= old @state.purses.player)
     }
   }
 
   loop {
     answer = @ask(words.bid_prompt(@state))
-    if answer.to_int() is some(bid) and @state.can_afford(:player, bid) { return bid }
+
+    // A step can be worth more than the player holds, so `fair` is checked like any other bid.
+    offer = if answer == "fair" { @estimate.fair_price(@paths, @state) } else { answer.to_int() }
+    if offer is some(bid) and @state.can_afford(:player, bid) { return bid }
     Console.print(words.bad_bid(@state))
   }
 }
