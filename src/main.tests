@@ -538,3 +538,10 @@ test "fair is refused just when the step is worth more than the player holds" wi
     expect printed == transcript("--seed 2", lines_of("{start} 18 0"))
   })
 }
+
+test "the help ends by offering fair, at the start and when it's asked for" with scenarios {
+  with_tool(() => {
+    printed = transcript("--seed 2{each("", " --days 2")}", "help\n")
+    expect printed.count("or quit to leave.\nType fair to bid what the step is worth.\n\n") == 2
+  })
+}

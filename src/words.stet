@@ -19,6 +19,7 @@ pub fn help(mode: Mode) -> Text {
     The donkey is drawn like (I). A path with an arrow only runs that way.
     Type hint to see the purse that you need at every junction, help to read
     this again, or quit to leave.
+    Type fair to bid what the step is worth.
     """
 }
 
