@@ -2,6 +2,7 @@
 import server/scenarios { becomes_true, run_command, start_command }
 import ./game { Carrots, Turns }
 import ./referee { Aside, Move, match_script_for, script_for }
+import ./scoring
 
 fn with_tool(scene: fn()) { scenarios.run(main, autostart: false, scene) }
 
@@ -543,5 +544,74 @@ test "the help ends by offering fair, at the start and when it's asked for" with
   with_tool(() => {
     printed = transcript("--seed 2{each("", " --days 2")}", "help\n")
     expect printed.count("or quit to leave.\nType fair to bid what the step is worth.\n\n") == 2
+  })
+}
+
+test "on every turn, fair follows the prices of a match's later days too" with scenarios {
+  with_tool(() => {
+    turn = each(1..=20)
+    day = ties(turn - 1) + [Move { bid: :fair }] + ties(20 - turn)
+    expect refereed_match(2, :dozy, List.filled(3, day)).contains("Day 3 of 3")
+  })
+}
+
+// That's enough for a day's bids and steps, with their asides and refusals.
+type LineCount = Int where 1 <= it <= 100
+
+test "a turn that's bid with fair is never overpaid, even if the player then leaves" (
+  seed: u32,
+  skill: Skill,
+  plan: DayPlan,
+  fair_from: Turns,
+  max_lines: LineCount,
+) with scenarios {
+  with_tool(() => {
+    moves = plan.all_moves()[..fair_from] + List.filled(20, Move { bid: :fair })
+    printed = match each(scoring.Mode.all) {
+      :single_game => refereed(seed, skill, moves, max_lines)
+      :match_day => refereed_match(seed, skill, [moves], max_lines)
+    }
+
+    (_, chart) = printed.cut_text("Yours  Worth\n")
+    rows = (chart else "").cut_text("\n\n").0.lines()
+    expect rows.size == player_bids(printed).size
+    for at, row in rows {
+      if moves[at].bid == :fair { expect not row.has('#') and not row.has('+') }
+    }
+  })
+}
+
+test "the game is the same whether fair is typed, or the figure that a hint gave" (
+  seed: u32,
+  skill: Skill,
+  plan: DayPlan,
+  uses_fair: [Bool; 20],
+) with scenarios {
+  with_tool(() => {
+    moves = plan.all_moves()
+    hinted = List.filled_by(20, at => {
+      Move { ..moves[at], bid: if uses_fair[at] { :fair } else { moves[at].bid }, aside: :hint }
+    })
+
+    (days, script) = match each(scoring.Mode.all) {
+      :single_game => ("", script_for(seed, skill, hinted))
+      :match_day => (" --days 1", match_script_for(seed, skill, [hinted], 1000))
+    }
+
+    arguments = "--seed {seed} --rival {skill.name}{days}"
+    printed = transcript(arguments, script.input)
+
+    // Each prompt takes one answer, so the latest hint above it has the figure.
+    answers = script.input.lines()
+    var numbers = List<Text>(), figure = ""
+    for line in printed.lines() {
+      if line.contains("This step is worth up to") { figure = "{numbers_in(line)[1]}" }
+      if line.starts_with("Buridan has sealed") or line.starts_with("Where do you lead") {
+        answer = answers[numbers.size]
+        numbers.push(if answer == "Fair" { figure } else { answer })
+      }
+    }
+
+    expect transcript(arguments, numbers.join("\n")) == printed
   })
 }

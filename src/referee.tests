@@ -15,8 +15,8 @@ import ./web { Spot, Web }
 import ./words
 
 // The player on paper can see the sealed bid, so ties and long games are easy to reach. A bid that
-// they can't afford becomes their whole purse.
-pub type Bid = matching | just_over | just_under | careful | exactly(Carrots)
+// they can't afford becomes their whole purse, though `fair` is tried first, and refused.
+pub type Bid = matching | just_over | just_under | careful | fair | exactly(Carrots)
 
 // A spot has at most six exits, and the count wraps around.
 pub type ExitNumber = Int where 0 <= it < 6
@@ -237,6 +237,7 @@ fn Referee.bid_against(edit self, his: Int, move: Move) -> Int {
     :just_over => his + 1
     :just_under => his - 1
     :careful => min(his + 1, price)
+    :fair => price
     :exactly(bid) => bid
   }
 
@@ -245,6 +246,12 @@ fn Referee.bid_against(edit self, his: Int, move: Move) -> Int {
   refusal = "You hold {carrots(@now.ours)}. Bid a whole number from 0 to {@now.ours}."
   advice = "This step is worth up to {carrots(price)}."
   if move.aside is some(aside) { @digress(aside, prompt, advice, "{@now.ours + 1}", refusal) }
+  if move.bid == :fair {
+    @answer(prompt, "Fair")
+    if price <= @now.ours { return price }
+    @say(refusal)
+  }
+
   @answer(prompt, "{bid}")
   bid
 }

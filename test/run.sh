@@ -20,6 +20,13 @@ for day in 1 2 3 4 5 6 7 8 9; do cat bids; echo next; done > days
 cat days | "$PROGRAM" --seed 1 --days 9 > out
 [ "$(tail -n 1 out)" = 'Buridan wins the match, 10 to 0.' ]
 
+# The longest match can be played with fair. Where it's refused, the 0 that follows is the bid.
+yes 'fair 0 home d h k e l a o i b p f m c q g j n next' | head -n 400 | tr ' ' '\n' > fair
+"$PROGRAM" --seed 1 --days 9 < fair > out
+tail -n 1 out | grep -qE 'wins? the match|match is drawn'
+grep -qF 'You never overpaid.' out
+[ "$(grep -c 'You overpaid' out)" = 0 ]
+
 # A huge line and bytes that aren't text are only bad bids.
 { head -c 20000000 /dev/zero | tr '\0' 9; printf '\n\377\376\n15\r\n'; } | "$PROGRAM" --seed 2 > out
 [ "$(grep -c 'Bid a whole number' out)" = 2 ]
