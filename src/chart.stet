@@ -16,6 +16,9 @@ fn overpayment(turn: Turn, ended_the_game: Bool) -> Int {
   claim if turn.price >= 0 { 0 <= result <= turn.bids.player }
   claim if turn.bids.player <= turn.bids.computer { result == 0 }
 
+  // Nor for a bid that the hint allowed, as one that's made with `fair` is.
+  claim if turn.bids.player <= turn.price { result == 0 }
+
   if ended_the_game or turn.bids.highest() != :player { return 0 }
   max(turn.bids.player - turn.price, 0)
 }

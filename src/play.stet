@@ -222,6 +222,11 @@ fn Session.hold_auction(edit self) {
   claim Game.settle never failed
   claim if succeeds { @state.turns_left == old @state.turns_left - 1 }
 
+  // A turn that's bid with `fair` is recorded with the same figure under Yours and Worth.
+  claim if succeeds and last Session.ask returned "fair" {
+    @turns.last() is some(turn) and turn.bids.player == turn.price
+  }
+
   sealed = @rival.choose_bid(@state, edit @rng)
   Console.print(words.turn_heading(@state))
   Console.print(words.scene(@paths, @state, @estimate.mode))
