@@ -31,6 +31,9 @@ In a single game, nightfall is a draw. Afterward, a chart shows where you overpa
 Type a number to bid, and a junction's letter, or `home`, to step. At any prompt, `hint` shows the
 purse that you need at every junction, `help` repeats the rules, and `quit` leaves.
 
+At a bid, `fair` bids what the step is worth, which is the figure that `hint` gives. If that's more
+than you hold, it's refused just as the number would be, and you're asked again.
+
 The computer works backward from nightfall. The purse needed at a junction is halfway between those
 at its best and its worst neighbor, and a step is worth half of the gap. Each farmer has their own
 gap, and the wider one counts, since you may have to stop him. But once you hold enough to win, a
@@ -76,8 +79,10 @@ The game at the terminal:
 - While its bid is sealed, all that's printed is the heading, the map and purses, the prompt, a
   refusal, a hint or the help. None of those is worked out from that bid or from the random numbers
   that chose it. The seed, which decides those numbers, is printed before play starts.
-- Your bid is the first number that you answer and can afford. When you lead, the donkey goes to the
-  spot that you named.
+- Your bid is the first number that you answer and can afford, where `fair` stands for the step's
+  price at that moment. When you lead, the donkey goes to the spot that you named.
+- A turn that you bid with `fair` is recorded with a bid that equals its price, and the chart counts
+  no such turn as overpaid.
 - Hints, help, blank lines and refused answers change nothing in the game, and draw no random
   numbers.
 - Each turn is recorded for the chart with your own purse, need and price from before the bids were
@@ -115,6 +120,8 @@ tested.
 - Splitting your input into answers, that any exit's name is accepted, and the wording of all that's
   printed, such as whose carrot was eaten. A referee plays whole games and matches on paper with
   its own books, and the program has to print exactly the same lines.
+- That `fair` bids the figure that a hint prints, and that the whole game, with all of the computer's
+  bids and steps, is the same as if you'd typed that number.
 - That the map shows the paths that can be taken, which a test reads back from the drawing.
 - That the recorded turns all reach the chart, and its cells, bars and verdict.
 - The estimate, and so the figures in hints and in the chart. It's compared with a plain version on
