@@ -73,23 +73,23 @@ The rules of play, in a single game and on each day of a match:
 
 The game at the terminal:
 
-- In each auction the computer chooses once, before you're asked, with the skill that `--rival`
-  named. That's the bid that is opened. You're only asked within an auction or a step, or once a
-  day is over, and nothing but its own bids moves its random numbers on during the day.
+- Each turn the computer chooses its bid once, before you're asked, with the skill that `--rival`
+  named. That's the bid that is opened. It doesn't see your bid, even if you type it ahead.
 - While its bid is sealed, all that's printed is the heading, the map and purses, the prompt, a
   refusal, a hint or the help. None of those is worked out from that bid or from the random numbers
   that chose it. The seed, which decides those numbers, is printed before play starts.
-- Your bid is the first number that you answer and can afford, where `fair` stands for the step's
+- Your bid is your first answer that's a number you can afford, where `fair` stands for the step's
   price at that moment. When you lead, the donkey goes to the spot that you named.
 - A turn that you bid with `fair` is recorded with a bid that equals its price, and the chart counts
   no such turn as overpaid.
-- Hints, help, blank lines and refused answers change nothing in the game, and draw no random
-  numbers.
+- Hints, help, blank lines and refused answers change nothing in the game, or in what the computer
+  will bid.
 - Each turn is recorded for the chart with your own purse, need and price from before the bids were
-  opened. The chart counts just what you paid above that price, and leaves out the last turn just
-  when the game was played to its end.
-- The purse that you're told you need is never more than the carrots in play. A price is never more
-  than it takes to outbid the computer.
+  opened. The chart counts as overpaid just what you paid above that price. The last turn is
+  excused, unless you left before the game ended.
+- The purse that you need is never more than the carrots in play, unless it's shown as out of reach.
+  A price is never more than the computer's whole purse and one carrot. It can be more than the
+  computer actually bids, and more than you hold.
 
 A match:
 
@@ -100,16 +100,25 @@ A match:
 - Unless you leave or input can't be read, the match ends just when the days that you asked for are
   used, or the farmer who is behind couldn't draw level. No day that's left unplayed could have
   changed the winner.
-- Each day starts with the donkey at I, 50 carrots each and 20 turns, and is set up from the next
-  number.
-- The estimate is told to count nightfall just when `--days` was given.
-- The overpaid carrots that a day hands to the scoreboard are the sum of those that its chart counts.
+- Each day starts with the donkey at I, 50 carrots each and 20 turns, and gets the next number. That
+  it then plays on that number's web is only tested.
+- The estimate is set up for a match just when `--days` was given. How it then counts nightfall is
+  only tested.
+- The carrots that you overpaid on a day are totaled by the same rule as in its chart. That the
+  closing table shows that total is only tested.
 
 ## Where the proofs stop
 
-They're about the values that the program passes along, and not about how it words them. They take
-the estimate's figures as given, apart from those two limits. They don't show that the program never
-stops with an error, or that the search for a web ends.
+Two jobs that those rules rely on are only tested:
+
+- Reading what you type. The proofs begin once a line has been read as an answer, or as `hint`,
+  `help` or `quit`. They don't show that it was read correctly.
+- Showing you the game. The proofs don't show that the screen has the right numbers or names the
+  right winner, or that each message comes when it should. So they don't rule out a sealed bid being
+  given away by which messages are printed.
+
+The proofs take the estimate's figures as given, apart from the limits above on needs and prices.
+They don't show that the program never stops with an error, or that the search for a web ends.
 
 Each new web is checked as it's made, and laid again unless it's playable: the donkey starts three
 steps from each haystack, and every junction offers a choice and leads to both. That check is only
@@ -117,9 +126,9 @@ tested.
 
 ## What's only tested
 
-- Splitting your input into answers, that any exit's name is accepted, and the wording of all that's
-  printed, such as whose carrot was eaten. A referee plays whole games and matches on paper with
-  its own books, and the program has to print exactly the same lines.
+- Reading what you type, showing you the game, and that any exit's name is accepted. A referee plays
+  whole games and matches on paper with its own books, and the program has to print exactly the same
+  lines.
 - That `fair` bids the figure that a hint prints, and that the whole game, with all of the computer's
   bids and steps, is the same as if you'd typed that number.
 - That the map shows the paths that can be taken, which a test reads back from the drawing.
