@@ -39,3 +39,45 @@ one to a line.
    times, leading to H, J, J, J, J, F, E, D and A. You hold 89 to his 7, two steps from HOME, and the
    step is worth 0. `8 d 16 home` is sure to score 2, and the chart says "You overpaid by 8 carrots".
    The owner has settled this, and it's listed only as an example.
+
+## 2027-01-07, at 1a6276c: a second look, and no bug found
+
+### What was tried
+The first review checked the books, so this one checked Buridan's choices and the advice.
+
+- 21,600 games and match days against an exact solver that includes ties. In the 9,600 where his
+  moves were checked, Buridan never missed a sure win beside RIVAL, failed to block beside HOME when
+  he could afford to, or led the donkey HOME. At a bid, a need of 0 was always a sure win, and an `x`
+  never was.
+- 31,200 games and match days by 13 kinds of player. Shrewd was the hardest and dozy the easiest for
+  each, except the two that lose nearly every game at any skill.
+- Hint maps with three-digit needs, lines over 80 columns, a web repeated within a match (none in
+  30,000 seeds), and 500 games started without a seed, four at a time (all different).
+- A match with doubled answers: sent a byte at a time, cut off at each of its first 2,500 bytes, and
+  run with non-blocking pipes, a reader that stalls for 35 s, and an empty environment. Also a byte
+  order mark before the first bid.
+
+### For the owner to decide
+Each follows from a limit that README.md or NOTES.md names, but is starker than its wording suggests.
+The first review's five still stand. Type the answers one to a line.
+
+1. **`fair` can lose a match to a farmer who has no carrots.** With
+   `--seed 294 --rival shrewd --days 1`, answer `0 0 24 d 26 25 24 0 0 0 0 1 0 2 0 0 5`. On turn 17
+   you hold 90 and need 79, Buridan holds 0, and the step is worth 0. `fair` four times ties four
+   times, he wins 1 to 0, and "You never overpaid." `1 f 2 j 4 i 8 e` wins whatever he does, and is
+   charted as overpaying by 1. Of 12,000 games and days played by the hints, 108 reached a certain win
+   and then weren't won. Should a step that you have to take be worth at least 1?
+2. **The exit with the lowest need can be a certain loss.** With `--seed 865`, answer
+   `24 h 6 k 20 30 k 11 10 21 20 8 13 hint`. It says "You'd need 87 at G, 94 at M, 94 at N." But G is
+   beside RIVAL and he's richer, so he wins on the next turn. From M or N you can force a draw. This
+   came up 51 times in 6,000 single games. Should a hint warn of such an exit?
+3. **Shrewd Buridan walks away from a certain win.** With `--seed 294 --rival shrewd`, answer
+   `0 0 21 25 m 26 l 1 1 0 3 h 15 0 24 33 m 29 l 0`. He holds 91 to your 1, with five turns left, and
+   nothing could stop him from H. He leads to O, six steps from RIVAL. He can miss a win that's just
+   two steps off, too: with `--seed 372 --rival shrewd` and
+   `19 21 i 19 e 21 d 10 9 8 7 6 5 11 d 0 1 3 0 0 0 7 15`, he bids 12 of his 71 against your 15,
+   where 16 and then 32 win. The owner has settled that he needn't search further ahead.
+4. **Buridan gives away 2 points where he could hold you to 1.** With `--seed 26 --days 1`, answer
+   `20 e 20 d 10 10 20 d 17 16 10 20 d 26 10 d 43 10 d 22 h 4`. He leads to D, beside HOME, while you
+   hold 64 to his 34, so `fair home` scores 2. From L he could have kept you to 1. The owner has
+   settled that hints needn't weigh 2 points against 1. Does that go for his steps too?
