@@ -615,3 +615,37 @@ test "the game is the same whether fair is typed, or the figure that a hint gave
     expect transcript(arguments, numbers.join("\n")) == printed
   })
 }
+
+test "fair outbids an empty purse, where ties would lose the match" with scenarios {
+  with_tool(() => {
+    answers = "0 0 24 d 26 25 24 0 0 0 0 1 0 2 0 0 5 hint fair f fair j fair i fair e"
+    printed = transcript("--seed 294 --rival shrewd --days 1", lines_of(answers))
+    (_, some(later)) = printed.cut_text("Turn 17 of 20") else panic("it was short")
+    expect player_bids(later) == [1, 2, 4, 8] and computer_bids(later) == [0, 1, 2, 5]
+    expect later.contains("You hold 90. This step is worth up to 1 carrot.\n")
+    expect later.contains("You never overpaid.\n")
+    expect later.ends_with("\nYou win the match, 1 to 0.\n")
+  })
+}
+
+test "on the last turn, fair buys the nightfall point with a lead of one carrot" with scenarios {
+  with_tool(() => {
+    answers = "9 e 7 d 0 0 19 e 24 d 35 0 0 0 49 i 16 11 24 4 11 18 13 12 fair e"
+    printed = transcript("--seed 14 --days 1", lines_of(answers))
+    (_, some(later)) = printed.cut_text("Turn 20 of 20") else panic("it was short")
+    expect later.contains("You bid 42, and Buridan bid 41.\n")
+    expect later.lines().any(line => numbers_in(line) == [20, 42, 42, 41, 42, 42])
+    expect later.ends_with("\nYou win the match, 1 to 0.\n")
+  })
+}
+
+test "a step is priced above his whole purse only where a tie would leave the player short"
+    with scenarios {
+  with_tool(() => {
+    answers = "0 18 12 m 18 i 14 e 17 h 28 18 h 39 38 37 36 33 21 0 hint"
+    expect transcript("--seed 322", lines_of(answers))
+      .contains("You hold 75. This step is worth up to 16 carrots.")
+    expect transcript("--seed 21", lines_of("0 hint"))
+      .contains("You hold 74. This step is worth up to 22 carrots.")
+  })
+}
