@@ -4,7 +4,7 @@
 // and `worst` after the other farmer's. With the average of the two, they can bid half of the gap:
 // paying it leaves them `best`, and being paid it gives them `worst`. This is Richman's rule. It's
 // an estimate here because it leaves out ties, and treats carrots as if they could be cut.
-import ./game { Carrots, Farmer, Game, Turns }
+import ./game { Amounts, Carrots, Farmer, Game, Turns }
 import ./scoring { Mode }
 import ./web { Spot, Web, all_spots, spot_count }
 
@@ -124,4 +124,35 @@ fn Estimate.spare_carrots(self, paths: Web, state: Game) -> Carrots {
   (best, _) = best_and_worst(paths, state.donkey, @shares(:player, state.turns_left - 1))
     else panic("every junction has an exit")
   state.purses.player - @least_purse(best, state)
+}
+
+// The player holds the purse that a hint shows for this spot.
+spec fn Estimate.is_enough(self, state: Game, spot: Spot) -> Bool {
+  @purse_needed(state, :player, spot) is some(needed) and state.purses.player >= needed
+}
+
+// Say that the player has enough, and would still have it at the exit `to` after outbidding the
+// computer's whole purse.
+pub proof fn never_ties_away_enough(estimate: Estimate, paths: Web, state: Game, to: Spot) {
+  require state.phase() == :bidding and paths.leads(state.donkey, to)
+  require estimate.is_enough(state, state.donkey)
+  require after_bids(state, state.purses.computer + 1, state.purses.computer) is some(leading)
+    and estimate.is_enough(leading, to)
+
+  // That bid is the price, if a tie would leave them short.
+  spec price = estimate.fair_price(paths, state)
+  claim if after_bids(state, 0, 0) is some(tied) and not estimate.is_enough(tied, tied.donkey) {
+    price == state.purses.computer + 1
+  }
+
+  // If the computer can match the price, the tie does them no harm.
+  claim if after_bids(state, price, price) is some(tied) { estimate.is_enough(tied, tied.donkey) }
+}
+
+// The game once these bids are opened, or none if the rules refuse them.
+spec fn after_bids(state: Game, player: Int, computer: Int) -> Game? {
+  bids = Amounts { player: try Carrots.of(player), computer: try Carrots.of(computer) }
+  var settled = copy state
+  settled.settle(bids) catch _ { return none }
+  settled
 }

@@ -93,6 +93,15 @@ test "the estimate lies between the exact answers for winning and for losing eve
   }
 }
 
+fn position_of(state: Game) -> plain.Position {
+  plain.Position {
+    donkey: state.donkey,
+    ours: state.purses.player,
+    his: state.purses.computer,
+    turns_left: state.turns_left,
+  }
+}
+
 test "needs and prices match a plain version's, all day long" (seed: u32) {
   (paths, mode) = (web_of(seed), each(Mode.all))
   estimate = Estimate.new(paths, mode)
@@ -100,13 +109,7 @@ test "needs and prices match a plain version's, all day long" (seed: u32) {
   day = wander(paths, seed)
   expect day.size == 21
   for state in day {
-    now = plain.Position {
-      donkey: state.donkey,
-      ours: state.purses.player,
-      his: state.purses.computer,
-      turns_left: state.turns_left,
-    }
-
+    now = position_of(state)
     for farmer in Farmer.all {
       for spot in all_spots() {
         expect estimate.purse_needed(state, farmer, spot) == needs.purse(now, farmer, spot)
@@ -174,6 +177,16 @@ test "a player who has enough and bids the price still has enough, whoever leads
         expect exits.all(to => has_enough(estimate, after, to))
       }
     }
+  }
+}
+
+// A tie only matters within a few carrots of the need, which a day's wandering seldom hits.
+test "prices match a plain version's, however the carrots are split" (seed: u32) {
+  (paths, mode) = (web_of(seed), each(Mode.all))
+  (estimate, needs) = (Estimate.new(paths, mode), plain.Needs.new(paths, mode))
+  for state in wander(paths, seed)[..19].flat_map(earlier => after_any_step(paths, earlier)) {
+    if state.phase() != :bidding { continue }
+    expect estimate.fair_price(paths, state) == needs.price(position_of(state))
   }
 }
 

@@ -107,8 +107,15 @@ pub fn Needs.price(self, now: Position) -> Int {
   var price = min(if is_at_stake { now.ours } else { @worth(now) }, now.his + 1)
   if not @is_enough(now.ours, now, now.donkey) { return price }
 
-  // It comes down until what's left is enough at some exit.
+  // It goes up to a bid that he can't match, if that leaves enough and a tie wouldn't.
   later = Position { ..now, turns_left: now.turns_left - 1 }
+  tied = Position { ..later, ours: max(now.ours - 1, 0), his: max(now.his - 1, 0) }
+  if not @is_enough(tied.ours, tied, now.donkey)
+      and exits(@paths, now.donkey).any(to => @is_enough(now.ours - now.his - 1, later, to)) {
+    return now.his + 1
+  }
+
+  // Otherwise it comes down until what's left is enough at some exit.
   while price > 0
       and not exits(@paths, now.donkey).any(to => @is_enough(now.ours - price, later, to)) {
     price -= 1
