@@ -21,6 +21,8 @@
 10. Rules 1 to 7 hold on each day of a match.
 11. A turn that I bid with `fair` is never charted as overpaid.
 12. The computer bids and steps the same whether I type `fair` or the number that it stood for.
+13. If I hold the purse that I need, and would still hold it after outbidding the computer's whole
+    purse for my best step, then `fair` never ends in a tie that leaves me short.
 
 ## Other rules
 - On a tie, an empty purse feeds the donkey nothing.
@@ -44,6 +46,9 @@
   a haystack the game is at stake, so the step is worth that much, or all that you hold if it's less.
 - If you hold the purse that you need, a step is never worth more than you can pay and still hold
   what you need at its best exit. That goes beside a haystack too.
+- If you hold the purse that you need and wouldn't after a tie, the step is worth the computer's purse
+  and one carrot, provided that paying it leaves what you need at the best exit. The tie is judged by
+  the purses and turns that it would leave, and a need of `x` counts as short.
 - The same seed, skill and answers give the same game. Hints are free, and change nothing.
 - The exit code is 0 however the game ends, 2 for a wrong option and 1 if input can't be read.
   It's 101 if output couldn't be written, and 141 for a closed pipe. Ctrl-C leaves with no chart.

@@ -37,7 +37,10 @@ than you hold, it's refused just as the number would be, and you're asked again.
 The computer works backward from nightfall. The purse needed at a junction is halfway between those
 at its best and its worst neighbor, and a step is worth half of the gap. Each farmer has their own
 gap, and the wider one counts, since you may have to stop him. But once you hold enough to win, a
-step is never worth more than you can spare.
+step is never worth more than you can spare. If a tie would leave you short, and you can spare one
+carrot more than Buridan holds, it's worth just that.
+
+A purse that's called enough is no promise, and following the prices can still miss a sure win.
 
 The computer draws one of the bids that risk the least, and the better its skill, the less it will
 risk. Being outbid for more than a step is worth is how you get rich enough to win.
@@ -90,6 +93,9 @@ The game at the terminal:
 - The purse that you need is never more than the carrots in play, unless it's shown as out of reach.
   A price is never more than the computer's whole purse and one carrot. It can be more than the
   computer actually bids, and more than you hold.
+- Say that you hold the purse you need, and would still hold it at some exit after outbidding the
+  computer's whole purse. If a tie would leave you short, that bid is the price. So `fair` never ends
+  in a tie that leaves you short there.
 
 A match:
 
@@ -117,7 +123,7 @@ Two jobs that those rules rely on are only tested:
   right winner, or that each message comes when it should. So they don't rule out a sealed bid being
   given away by which messages are printed.
 
-The proofs take the estimate's figures as given, apart from the limits above on needs and prices.
+The proofs take the estimate's figures as given, apart from the rules above on needs and prices.
 They don't show that the program never stops with an error, or that the search for a web ends.
 
 Each new web is checked as it's made, and laid again unless it's playable: the donkey starts three
@@ -134,8 +140,8 @@ tested.
 - That the map shows the paths that can be taken, which a test reads back from the drawing.
 - That the recorded turns all reach the chart, and its cells, bars and verdict.
 - The estimate, and so the figures in hints and in the chart. It's compared with a plain version on
-  every turn, and with a search of every bid on the first. It leaves out ties, so a purse that it
-  calls enough is no promise of a win.
+  every turn, and with a search of every bid on the first. Its needs leave out ties, so a purse that
+  it calls enough is no promise of a win.
 - That if you hold the purse you need and bid the price, you still hold enough after paying for your
   best step, or after being outbid.
 - How well the computer plays at each skill, including that it takes a sure win beside its haystack.

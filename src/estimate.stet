@@ -101,7 +101,8 @@ pub fn Estimate.worth(self, paths: Web, state: Game) -> Carrots {
 
 // The most that the player should pay for the next step. That's its worth, except that one more
 // than the computer holds is always enough, and that beside a haystack the whole game is at stake.
-// A player who has enough to win has no need to stop the computer, and should keep enough.
+// A player who has enough to win has no need to stop the computer, and should keep enough. If a tie
+// would leave them short, they should outbid its whole purse, so long as they can spare that much.
 pub fn Estimate.fair_price(self, paths: Web, state: Game) -> Int {
   require state.phase() == :bidding
   claim 0 <= result <= state.purses.computer + 1
@@ -114,8 +115,13 @@ pub fn Estimate.fair_price(self, paths: Web, state: Game) -> Int {
 
   is_at_stake = paths.exits(state.donkey).any(web.is_haystack)
   worth = if is_at_stake { state.purses.player } else { @worth(paths, state) }
-  price = min(worth, state.purses.computer + 1)
-  if @surplus(state, :player) > 0 { min(price, @spare_carrots(paths, state)) } else { price }
+  sure_bid = state.purses.computer + 1
+  price = min(worth, sure_bid)
+  if @surplus(state, :player) <= 0 { return price }
+
+  spare = @spare_carrots(paths, state)
+  is_short_after_tie = @surplus(state.after_tie(), :player) <= 0
+  if is_short_after_tie and sure_bid <= spare { sure_bid } else { min(price, spare) }
 }
 
 // What a player who has enough to win can pay for their best step, and still have enough.

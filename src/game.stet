@@ -136,19 +136,24 @@ pub fn Game.settle(edit self, bids: Amounts) {
     fail Refusal.more_than_held
   }
 
-  @turns_left -= 1
-  @leader = bids.highest()
-  if @leader is some(farmer) {
+  if bids.highest() is some(farmer) {
+    @turns_left -= 1
+    @leader = farmer
     to_player = if farmer == :player { -bids.player } else { bids.computer }
     @purses.player += to_player
     @purses.computer -= to_player
   } else {
-    from_player = min(@purses.player, 1)
-    from_computer = min(@purses.computer, 1)
-    @purses.player -= from_player
-    @purses.computer -= from_computer
-    @eaten += from_player + from_computer
+    self = @after_tie()
   }
+}
+
+// The game that equal bids would leave.
+pub fn Game.after_tie(self) -> Game {
+  require @phase() == :bidding
+
+  purses = Amounts { player: max(@purses.player - 1, 0), computer: max(@purses.computer - 1, 0) }
+  eaten = supply - purses.player - purses.computer
+  Game { ..self, purses, eaten, turns_left: @turns_left - 1 }
 }
 
 // Takes the one step that the farmer has paid for.

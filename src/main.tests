@@ -649,3 +649,12 @@ test "a step is priced above his whole purse only where a tie would leave the pl
       .contains("You hold 74. This step is worth up to 22 carrots.")
   })
 }
+
+test "paying extra to make sure of 2 points is overpaying" with scenarios {
+  with_tool(() => {
+    start = "fair h fair fair fair j fair fair j fair fair j fair fair j fair f fair e fair d"
+    answers = "{start} fair fair fair fair fair a 8 d 16 home"
+    expect transcript("--seed 162 --days 1", lines_of(answers))
+      .contains("You overpaid by 8 carrots, on turn 19 at A.\n\nScore: You 2, Buridan 0.")
+  })
+}
