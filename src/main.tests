@@ -658,3 +658,26 @@ test "paying extra to make sure of 2 points is overpaying" with scenarios {
       .contains("You overpaid by 8 carrots, on turn 19 at A.\n\nScore: You 2, Buridan 0.")
   })
 }
+
+// What's printed between a turn's heading and the next one.
+fn turn_in(printed: Str, turn: Int) -> Text {
+  (_, some(rest)) = printed.cut_text("== Turn {turn} of") else panic("that turn wasn't played")
+  rest.cut_text("\n== Turn").0
+}
+
+test "in a match, Buridan doesn't lead the donkey beside HOME for a richer player" with scenarios {
+  with_tool(() => {
+    answers = "20 e 20 d 10 10 20 d 17 16 10 20 d 26 10 d 43 10 d 22 h 4"
+    expect turn_in(transcript("--seed 26 --days 1", lines_of(answers)), 15)
+      .ends_with("He pays you 9 carrots.\nBuridan leads the donkey to L.\n")
+  })
+}
+
+test "in a single game, Buridan takes a gift only when his other exit is HOME" with scenarios {
+  with_tool(() => {
+    expect turn_in(transcript("--seed 354", lines_of("2 27 2 q 4 p 6 o 8 k 0")), 7)
+      .ends_with("He pays you 9 carrots.\nBuridan leads the donkey to O.\n")
+    expect turn_in(transcript("--seed 201", lines_of("5 0 7 j 14 i 0 21 l 15 k 0")), 8)
+      .ends_with("Buridan leads the donkey to H.\n")
+  })
+}
