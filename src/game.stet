@@ -168,3 +168,23 @@ pub fn Game.step(edit self, paths: Web, farmer: Farmer, to: Spot) {
   @donkey = to
   @leader = none
 }
+
+// Whether the leader's step to this spot would hand the other farmer their haystack.
+pub fn Game.is_gift(self, paths: Web, leader: Farmer, to: Spot) -> Bool {
+  require @phase() == :stepping(leader)
+  claim if paths.leads(@donkey, to) and not web.is_haystack(to) {
+    result == @loses_next_turn(paths, leader, to)
+  }
+
+  other = leader.other()
+  paths.leads(to, other.haystack) and @purses.of(other) > @purses.of(leader) and @turns_left > 0
+}
+
+// Plays it out: the leader steps, both bid all that they hold, and the other tries to win.
+spec fn Game.loses_next_turn(self, paths: Web, leader: Farmer, to: Spot) -> Bool {
+  var later = copy self
+  later.step(paths, leader, to) catch _ { return false }
+  later.settle(@purses) catch _ { return false }
+  later.step(paths, leader.other(), leader.other().haystack) catch _ { return false }
+  later.phase() == :over(:won(leader.other()))
+}

@@ -28,6 +28,9 @@ type Session {
   // The chart has a row for each turn that was played.
   claim @turns.size + @state.turns_left == game.turns_in_a_day
 
+  // The computer judges its steps on the web that's being played.
+  claim identical(@rival.paths, @paths)
+
 pub fn run(seed: u32, skill: Skill, days: scoreboard.Length?) {
   // Every bid of the computer's is made with the skill that was asked for.
   claim before Rival.choose_bid(chooser, _, _) { chooser.skill == skill }
@@ -295,6 +298,16 @@ fn Session.take_computers_step(edit self) {
   claim (old @paths).leads(old @state.donkey, @state.donkey) and @state.leader is none
   claim last Console.print(text) returned _ and text == words.computer_step(@state.donkey)
   claim identical(@rng, old @rng)
+
+  // It never takes a gift while it has an exit that's neither a gift nor HOME.
+  spec paid = old @state
+  claim if paid.is_gift(@paths, :computer, @state.donkey) {
+    every exit: Spot {
+      if @paths.leads(paid.donkey, exit) {
+        exit == web.left_haystack or paid.is_gift(@paths, :computer, exit)
+      }
+    }
+  }
 
   to = @rival.choose_step(@state, :computer)
   @state.step(@paths, :computer, to) catch _ { panic("the computer chose among the exits") }

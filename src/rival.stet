@@ -18,7 +18,7 @@ const bonus_for_enough = 2
 const bonus_for_sure_day = 500
 const bonus_for_haystack = 1000
 
-pub type Rival { paths: Web, estimate: Estimate, pub readonly skill: Skill }
+pub type Rival { pub readonly paths: Web, estimate: Estimate, pub readonly skill: Skill }
 
 pub fn Rival.new(paths: Web, estimate: Estimate, skill: Skill) -> Rival {
   Rival { paths, estimate, skill }

@@ -73,6 +73,55 @@ test "on any web and any turn, it takes a sure win and stops a loss that it can"
   }
 }
 
+type LaterTurn = Int where 3 <= it <= 20
+
+test "at any junction, it takes the best exit that's no gift, if it has one besides HOME" (
+  seed: u32,
+  skill: Skill,
+  drawn_turn: LaterTurn,
+  drawn_purse: Carrots,
+) {
+  paths = web_of(seed)
+  rival = rival_on(paths, skill, each(Mode.all))
+  turn = each(drawn_turn, 19, 20)
+  purses: List<Carrots> = [0, 48, 49, 50, 64, 99, drawn_purse]
+  for donkey in web.all_spots().filter(spot => not web.is_haystack(spot)) {
+    for purse in purses.filter(purse => purse < 100) {
+      var state = game_at(turn, donkey, purse)
+      state.settle(bids(0, 1))
+      can_be_outbid = turn < 20 and state.purses.player > state.purses.computer
+      away = plain.exits(paths, donkey).filter(to => to != plain.home)
+      safe = away.filter(to => not (can_be_outbid and paths.leads(to, plain.home)))
+      allowed = if safe.is_empty() { away } else { safe }
+      expect rival.choose_step(state, :computer)
+        == allowed.max_by(to => rival.outlook_after(state, :computer, to, :computer))
+    }
+  }
+}
+
+// Adds up its bids on every turn of 40 wandering days.
+fn total_bid(skill: Skill, mode: Mode) -> Int {
+  var total = 0, rng = random.new(1)
+  for seed in 0..40 {
+    paths = web_of(u32(seed))
+    rival = rival_on(paths, skill, mode)
+    for state in wander(paths, u32(seed))[..20] { total += rival.choose_bid(state, edit rng) }
+  }
+
+  total
+}
+
+// A bid is weighed by the steps that could follow it. These totals were recorded, so that a rule
+// that's only meant for its real steps can't move its bids unnoticed.
+test total_bid {
+  :dozy, :single_game   => 8919
+  :canny, :single_game  => 9224
+  :shrewd, :single_game => 9401
+  :dozy, :match_day     => 9564
+  :canny, :match_day    => 10064
+  :shrewd, :match_day   => 10349
+}
+
 // The ways that a player might bid.
 type Style = fixed(Carrots) | above_worth(Int) | anything
 
