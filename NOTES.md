@@ -23,6 +23,9 @@
 12. The computer bids and steps the same whether I type `fair` or the number that it stood for.
 13. If I hold the purse that I need, and would still hold it after outbidding the computer's whole
     purse for my best step, then `fair` never ends in a tie that leaves me short.
+14. The computer never takes a gift while it has an exit that's neither a gift nor HOME. An exit is a
+    gift if a path leads from it to the other farmer's haystack, that farmer is the richer once the
+    step is paid for, and a turn is still to be played.
 
 ## Other rules
 - On a tie, an empty purse feeds the donkey nothing.
@@ -32,6 +35,7 @@
   then leave without taking does.
 - The seed is shown at the start, though it decides the computer's bids as well as the web.
 - The computer looks one turn ahead, so it can miss a sure win that's farther off.
+- Gifts only limit the computer's steps. It weighs its bids as if it could take any exit.
 - A purse that's called enough is no promise, since the estimate leaves out ties.
 - A bid can be 0. Whoever wins a bid has to step, even if every path leads the wrong way.
 - A step that's bought on the last turn is still taken, and can win.

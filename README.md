@@ -45,6 +45,10 @@ A purse that's called enough is no promise, and following the prices can still m
 The computer draws one of the bids that risk the least, and the better its skill, the less it will
 risk. Being outbid for more than a step is worth is how you get rich enough to win.
 
+An exit is a gift if a path leads from it to the other farmer's haystack, that farmer is the richer
+once the step is paid for, and a turn is still to be played. At any skill, Buridan only takes a gift
+if each of his exits is a gift or HOME.
+
 ## A match
 
 With `--days N` you play a game a day, each on the next web's number and with fresh purses. A
@@ -85,6 +89,9 @@ The game at the terminal:
   price at that moment. When you lead, the donkey goes to the spot that you named.
 - A turn that you bid with `fair` is recorded with a bid that equals its price, and the chart counts
   no such turn as overpaid.
+- The computer never takes a gift while it has an exit that's neither a gift nor HOME. A step to a
+  junction counts as a gift just when the other farmer could then outbid the leader's whole purse,
+  and win with one step.
 - Hints, help, blank lines and refused answers change nothing in the game, or in what the computer
   will bid.
 - Each turn is recorded for the chart with your own purse, need and price from before the bids were
@@ -144,7 +151,8 @@ tested.
   it calls enough is no promise of a win.
 - That if you hold the purse you need and bid the price, you still hold enough after paying for your
   best step, or after being outbid.
-- How well the computer plays at each skill, including that it takes a sure win beside its haystack.
+- How well the computer plays at each skill, including that it takes a sure win beside its haystack,
+  never leads the donkey HOME, and takes the best of the exits that the rule on gifts leaves it.
 - That on turn 20 of a match day it makes a bid that's sure to win if there is one, and takes a best
   exit. That's compared with trying every pair of bids.
 - That where a match says you need 0, no steps or ties can lose you the day.

@@ -309,7 +309,7 @@ fn Session.take_computers_step(edit self) {
     }
   }
 
-  to = @rival.choose_step(@state, :computer)
+  to = @rival.choose_step(@state)
   @state.step(@paths, :computer, to) catch _ { panic("the computer chose among the exits") }
   Console.print(words.computer_step(to))
 }

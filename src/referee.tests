@@ -214,7 +214,7 @@ fn Referee.play_turn(edit self, move: Move) {
   } else if his > ours {
     @now.his -= his
     @now.ours += his
-    @now.donkey = @rival.choose_step(@shadow, :computer)
+    @now.donkey = @rival.choose_step(@shadow)
     @shadow.step(@paths, :computer, @now.donkey)
     @say("He pays you {carrots(his)}.\nBuridan leads the donkey to {map.name(@now.donkey)}.")
   } else {

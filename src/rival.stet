@@ -54,15 +54,27 @@ fn Rival.result_of(self, state: Game, bids: Amounts) -> Int {
   var settled = copy state
   settled.settle(bids) catch _ { panic("only affordable bids are tried") }
   leader = settled.leader else return @outlook(settled, :computer)
-  @outlook_after(settled, leader, @choose_step(settled, leader), :computer)
+
+  // A bid is weighed by every exit, even a gift that the computer would go on to avoid.
+  to = @best_step(settled, leader, @paths.exits(settled.donkey))
+  @outlook_after(settled, leader, to, :computer)
 }
 
-// The best step for the farmer who has just paid for one.
-pub fn Rival.choose_step(self, state: Game, leader: Farmer) -> Spot {
-  require state.phase() == :stepping(leader)
+// The step that the computer has just paid for. It's only a gift if each exit is a gift or HOME.
+pub fn Rival.choose_step(self, state: Game) -> Spot {
+  require state.phase() == :stepping(:computer)
   claim @paths.leads(state.donkey, result)
 
   exits = @paths.exits(state.donkey)
+  safe_exits = exits.filter(to => {
+    to != Farmer.player.haystack and not state.is_gift(@paths, :computer, to)
+  })
+
+  @best_step(state, :computer, if safe_exits.is_empty() { exits } else { safe_exits })
+}
+
+// The best of these exits for the farmer who has just paid for a step.
+fn Rival.best_step(self, state: Game, leader: Farmer, exits: [Spot]) -> Spot {
   exits.max_by(to => @outlook_after(state, leader, to, leader))
     else panic("every junction has an exit")
 }

@@ -47,7 +47,7 @@ test "it never lets the donkey home if it can bid enough to stop it" {
 test "it steps toward its own haystack" {
   var state = Game.new()
   state.settle(bids(0, 20))
-  expect rival_on(road(), each(Skill.all)).choose_step(state, :computer) == 10
+  expect rival_on(road(), each(Skill.all)).choose_step(state) == 10
 }
 
 test "on any web and any turn, it takes a sure win and stops a loss that it can" (
@@ -68,7 +68,7 @@ test "on any web and any turn, it takes a sure win and stops a loss that it can"
     if his == 0 { continue }
     var leading = copy state
     leading.settle(bids(0, 1))
-    to = rival.choose_step(leading, :computer)
+    to = rival.choose_step(leading)
     expect to != web.left_haystack and (to == web.right_haystack) == can_win
   }
 }
@@ -93,7 +93,7 @@ test "at any junction, it takes the best exit that's no gift, if it has one besi
       away = plain.exits(paths, donkey).filter(to => to != plain.home)
       safe = away.filter(to => not (can_be_outbid and paths.leads(to, plain.home)))
       allowed = if safe.is_empty() { away } else { safe }
-      expect rival.choose_step(state, :computer)
+      expect rival.choose_step(state)
         == allowed.max_by(to => rival.outlook_after(state, :computer, to, :computer))
     }
   }
@@ -132,7 +132,9 @@ fn play_out(seed: u32, skill: Skill, style: Style) -> Ending {
   loop {
     match state.phase() {
       :over(ending) => return ending
-      :stepping(farmer) => state.step(paths, farmer, rival.choose_step(state, farmer))
+      :stepping(:computer) => state.step(paths, :computer, rival.choose_step(state))
+      :stepping(:player) =>
+        state.step(paths, :player, rival.best_step(state, :player, paths.exits(state.donkey)))
       :bidding => {
         wish = match style {
           :fixed(bid) => bid
@@ -185,7 +187,7 @@ test "on the last turn of a match day, it buys or holds the nightfall point" {
   var state = game_at(20, web.center, 40)
   expect drawn_bids(rival, state) == [41]
   state.settle(bids(40, 41))
-  expect [spot_named("F"), spot_named("M")].has(rival.choose_step(state, :computer))
+  expect [spot_named("F"), spot_named("M")].has(rival.choose_step(state))
 
   expect drawn_bids(rival, game_at(20, spot_named("F"), 50)) == [50]
 }
@@ -230,8 +232,7 @@ test "on any last turn of a match day, it makes a sure bid if there is one, and 
 
       if bid == 0 { continue }
       state.settle(bids(0, bid))
-      expect margins[rival.choose_step(state, :computer)]
-        == paths.exits(donkey).map(to => margins[to]).max()
+      expect margins[rival.choose_step(state)] == paths.exits(donkey).map(to => margins[to]).max()
     }
   }
 }
@@ -245,7 +246,7 @@ fn margin_against_hints(seed: u32, skill: Skill, mode: Mode) -> Int {
   loop {
     match state.phase() {
       :over(_) => return margin_at(paths, state.donkey)
-      :stepping(:computer) => state.step(paths, :computer, rival.choose_step(state, :computer))
+      :stepping(:computer) => state.step(paths, :computer, rival.choose_step(state))
       :stepping(:player) => {
         cheapest = paths.exits(state.donkey).min_by(to => {
           (hints.purse_needed(state, :player, to) else 101, to != plain.home)
@@ -276,5 +277,5 @@ test "it plays for the nightfall point, even before the last turn" {
   rival = rival_on(web_of(2), each(Skill.all), :match_day)
   var state = game_at(19, web.center, 50)
   state.settle(bids(0, 1))
-  expect margin_at(web_of(2), rival.choose_step(state, :computer)) == 1
+  expect margin_at(web_of(2), rival.choose_step(state)) == 1
 }
