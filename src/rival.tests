@@ -99,13 +99,18 @@ test "at any junction, it takes the best exit that's no gift, if it has one besi
   }
 }
 
-// Adds up its bids on every turn of 40 wandering days.
+// Adds up its bids at every junction of a few webs, early and late, rich and poor.
 fn total_bid(skill: Skill, mode: Mode) -> Int {
   var total = 0, rng = random.new(1)
-  for seed in 0..40 {
-    paths = web_of(u32(seed))
-    rival = rival_on(paths, skill, mode)
-    for state in wander(paths, u32(seed))[..20] { total += rival.choose_bid(state, edit rng) }
+  for seed in 0..3 {
+    rival = rival_on(web_of(u32(seed)), skill, mode)
+    for donkey in web.all_spots().filter(spot => not web.is_haystack(spot)) {
+      for purse in 0..=100 by 5 {
+        for turn in [5, 15, 19] {
+          total += rival.choose_bid(game_at(turn, donkey, purse), edit rng)
+        }
+      }
+    }
   }
 
   total
@@ -114,12 +119,12 @@ fn total_bid(skill: Skill, mode: Mode) -> Int {
 // A bid is weighed by the steps that could follow it. These totals were recorded, so that a rule
 // that's only meant for its real steps can't move its bids unnoticed.
 test total_bid {
-  :dozy, :single_game   => 8919
-  :canny, :single_game  => 9224
-  :shrewd, :single_game => 9401
-  :dozy, :match_day     => 9564
-  :canny, :match_day    => 10064
-  :shrewd, :match_day   => 10349
+  :dozy, :single_game   => 42213
+  :canny, :single_game  => 43562
+  :shrewd, :single_game => 44315
+  :dozy, :match_day     => 52117
+  :canny, :match_day    => 54767
+  :shrewd, :match_day   => 56193
 }
 
 // The ways that a player might bid.
