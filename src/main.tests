@@ -681,3 +681,33 @@ test "in a single game, Buridan takes a gift only when his other exit is HOME" w
       .ends_with("Buridan leads the donkey to H.\n")
   })
 }
+
+test "a hint warns of a gift, and the player may still go there" with scenarios {
+  with_tool(() => {
+    printed = transcript("--seed 865", lines_of("24 h 6 k 20 30 k 11 10 21 20 8 13 hint g"))
+    (_, some(later)) = printed.cut_text("You hold 40. You'd need 87 at G, 94 at M, 94 at N.\n")
+      else panic("there was no hint")
+    expect later.lines()[..2] == [
+      "From G, Buridan can outbid you and reach RIVAL.",
+      "Where do you lead the donkey? (G, M, N)",
+    ]
+    expect later.contains("(G)")
+  })
+}
+
+fn warnings_in(printed: Str) -> List<Str> {
+  printed.lines().filter(line => line.starts_with("From "))
+}
+
+test "a hint warns of each gift in the prompt's order, and equal purses make none" with scenarios {
+  with_tool(() => {
+    expect warnings_in(transcript("--seed 23", lines_of("14 17 hint"))) == [
+      "From J, Buridan can outbid you and reach RIVAL.",
+      "From N, Buridan can outbid you and reach RIVAL.",
+    ]
+
+    level = transcript("--seed 141", lines_of("0 17 hint"))
+    expect level.contains("You hold 50. You'd need") and level.contains(" at G")
+    expect warnings_in(level).is_empty()
+  })
+}
