@@ -266,7 +266,13 @@ fn Referee.choose_exit(edit self, move: Move) -> Spot {
 
   here = map.name(@now.donkey)
   prompt = "Where do you lead the donkey? ({exits.map(to => map.name(to)).join(", ")})"
-  advice = "You'd need {exits.map(to => "{@need_at(to)} at {map.name(to)}").join(", ")}."
+  var advice = "You'd need {exits.map(to => "{@need_at(to)} at {map.name(to)}").join(", ")}."
+  for to in exits {
+    if @paths.leads(to, rival_haystack) and @now.his > @now.ours and @now.turns_left > 0 {
+      advice += "\nFrom {map.name(to)}, Buridan can outbid you and reach RIVAL."
+    }
+  }
+
   if move.aside is some(aside) {
     @digress(aside, prompt, advice, here, "No path leads there from {here}.")
   }

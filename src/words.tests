@@ -1,5 +1,5 @@
 import ./game { Carrots }
-import ./helpers { after_ties, bids, ended_at, lead, web_of }
+import ./helpers { after_ties, bids, ended_at, game_at, lead, web_of }
 
 fn said_after(before: Game, ours: Carrots, his: Carrots) -> Text {
   var after = copy before
@@ -58,4 +58,35 @@ test "the help gives the nightfall rule that applies, and fits the screen" {
   expect help(mode).contains("nobody wins") == (mode == :single_game)
   expect help(mode).contains("This is a match") == (mode == :match_day)
   expect help(mode).lines().all(line => line.size <= 80)
+}
+
+// Plays it out: the player steps, and then both bid all that they hold.
+fn loses_at_once(paths: Web, state: Game, to: Spot) -> Bool {
+  var later = copy state
+  later.step(paths, :player, to)
+  if later.phase() != :bidding { return false }
+  later.settle(later.purses)
+  later.leader == :computer and paths.leads(to, web.right_haystack)
+}
+
+test "a hint at a step warns of just the exits from which Buridan wins next turn" (
+  seed: u32,
+  drawn_purse: Carrots,
+) {
+  paths = web_of(seed)
+  (estimate, turn) = (Estimate.new(paths, each(Mode.all)), each(3, 19, 20))
+  purses: List<Carrots> = [1, 50, 51, 52, drawn_purse]
+  for donkey in web.all_spots().filter(spot => not web.is_haystack(spot)) {
+    for purse in purses.filter(purse => purse > 0) {
+      var state = game_at(turn, donkey, purse)
+      expect not hint(paths, estimate, state).contains("outbid")
+
+      state.settle(bids(1, 0))
+      warnings = paths.exits(donkey)
+        .filter(to => loses_at_once(paths, state, to))
+        .map(to => "From {map.name(to)}, Buridan can outbid you and reach RIVAL.")
+      (_, some(advice)) = hint(paths, estimate, state).cut_text("You hold") else panic("no advice")
+      expect advice.lines()[1..].join("\n") == warnings.join("\n")
+    }
+  }
 }
