@@ -36,6 +36,7 @@
 - The seed is shown at the start, though it decides the computer's bids as well as the web.
 - The computer looks one turn ahead, so it can miss a sure win that's farther off.
 - Gifts only limit the computer's steps. It weighs its bids as if it could take any exit.
+- A hint's warnings of gifts follow its `You hold` line, one to a line, in the prompt's order.
 - A purse that's called enough is no promise, since the estimate leaves out ties.
 - A bid can be 0. Whoever wins a bid has to step, even if every path leads the wrong way.
 - A step that's bought on the last turn is still taken, and can win.

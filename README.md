@@ -47,7 +47,8 @@ risk. Being outbid for more than a step is worth is how you get rich enough to w
 
 An exit is a gift if a path leads from it to the other farmer's haystack, that farmer is the richer
 once the step is paid for, and a turn is still to be played. At any skill, Buridan only takes a gift
-if each of his exits is a gift or HOME.
+if each of his exits is a gift or HOME. A hint at a step warns you of each of your exits that's a
+gift, though you may still go there.
 
 ## A match
 
@@ -144,6 +145,7 @@ tested.
   lines.
 - That `fair` bids the figure that a hint prints, and that the whole game, with all of the computer's
   bids and steps, is the same as if you'd typed that number.
+- That a hint at a step warns of just the exits that are gifts.
 - That the map shows the paths that can be taken, which a test reads back from the drawing.
 - That the recorded turns all reach the chart, and its cells, bars and verdict.
 - The estimate, and so the figures in hints and in the chart. It's compared with a plain version on

@@ -76,11 +76,14 @@ pub fn hint(paths: Web, estimate: Estimate, state: Game) -> Text {
   advice = if state.phase() == :bidding {
     "This step is worth up to {carrots(estimate.fair_price(paths, state))}."
   } else {
-    choices = paths.exits(state.donkey).map(to => {
+    exits = paths.exits(state.donkey)
+    choices = exits.map(to => {
       "{needed_text(estimate.purse_needed(state, :player, to))} at {map.name(to)}"
     })
 
-    "You'd need {choices.join(", ")}."
+    gifts = exits.filter(to => state.is_gift(paths, :player, to))
+    warnings = gifts.map(to => "\nFrom {map.name(to)}, Buridan can outbid you and reach RIVAL.")
+    "You'd need {choices.join(", ")}.{warnings.join("")}"
   }
 
   heading = "The purse that you need to win by nightfall, roughly (x is out of reach):"
