@@ -711,3 +711,17 @@ test "a hint warns of each gift in the prompt's order, and equal purses make non
     expect warnings_in(level).is_empty()
   })
 }
+
+test "a refused fair first says what the step is worth, and no other refusal does" with scenarios {
+  with_tool(() => {
+    prompt = "Buridan has sealed his bid. What's yours? (0 to 10)\n"
+    reason = "This step is worth up to 18 carrots, which is more than you hold.\n"
+    refusal = "You hold 10 carrots. Bid a whole number from 0 to 10.\n"
+    expect transcript("--seed 2", lines_of("40 e fair"))
+      .contains(prompt + reason + refusal + prompt)
+    expect transcript("--seed 2", lines_of("40 e {each("18", "fairly")}"))
+      .contains(prompt + refusal + prompt)
+    expect transcript("--seed 238", lines_of("50 h fair"))
+      .contains("\nThis step is worth up to 1 carrot, which is more than you hold.\nYou hold 0 ")
+  })
+}
