@@ -536,7 +536,10 @@ test "fair is refused just when the step is worth more than the player holds" wi
     expect printed.contains("You hold {held}. This step is worth up to 18 carrots.")
     expect printed.contains("Bid a whole number from 0 to {held}.") == (held < 18)
     expect player_bids(printed)[1] == if held < 18 { 0 } else { 18 }
-    expect printed == transcript("--seed 2", lines_of("{start} 18 0"))
+
+    reason = "This step is worth up to 18 carrots, which is more than you hold.\n"
+    expect printed.count(reason) == if held < 18 { 1 } else { 0 }
+    expect printed.replace(reason, "") == transcript("--seed 2", lines_of("{start} 18 0"))
   })
 }
 
@@ -603,8 +606,15 @@ test "the game is the same whether fair is typed, or the figure that a hint gave
 
     // Each prompt takes one answer, so the latest hint above it has the figure.
     answers = script.input.lines()
-    var numbers = List<Text>(), figure = ""
+    var numbers = List<Text>(), figure = "", without_reasons = ""
     for line in printed.lines() {
+      // Only a refused `fair` is given a reason, which has that figure too.
+      if line.ends_with("which is more than you hold.") {
+        expect answers[numbers.size - 1] == "Fair" and "{numbers_in(line)[0]}" == figure
+        continue
+      }
+
+      without_reasons += "{line}\n"
       if line.contains("This step is worth up to") { figure = "{numbers_in(line)[1]}" }
       if line.starts_with("Buridan has sealed") or line.starts_with("Where do you lead") {
         answer = answers[numbers.size]
@@ -612,7 +622,7 @@ test "the game is the same whether fair is typed, or the figure that a hint gave
       }
     }
 
-    expect transcript(arguments, numbers.join("\n")) == printed
+    expect transcript(arguments, numbers.join("\n")) == without_reasons
   })
 }
 

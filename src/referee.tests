@@ -249,6 +249,7 @@ fn Referee.bid_against(edit self, his: Int, move: Move) -> Int {
   if move.bid == :fair {
     @answer(prompt, "Fair")
     if price <= @now.ours { return price }
+    @say("This step is worth up to {carrots(price)}, which is more than you hold.")
     @say(refusal)
   }
 
