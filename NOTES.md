@@ -1,11 +1,7 @@
 # Notes
 
 ## Open questions
-- What should `fair` do when the step is worth more than you hold? The ticket has it bid the worth,
-  but nobody may bid more than they hold (rule 2). For now it's refused, just as that number is, and
-  you're asked again. It could bid your whole purse instead, but Yours would then differ from Worth.
-  With `--seed 2`, after `40` and `e`, you hold 10 and the step is worth 18. A player who always bids
-  the worth meets this in about 1 single game in 8 against dozy, and 4 in 5 against shrewd.
+None.
 
 ## Rules that must always hold
 1. The carrots that we hold and the carrots that were eaten add up to the starting supply.
@@ -26,6 +22,7 @@
 14. The computer never takes a gift while it has an exit that's neither a gift nor HOME. An exit is a
     gift if a path leads from it to the other farmer's haystack, that farmer is the richer once the
     step is paid for, and a turn is still to be played.
+15. Hints and refusals change nothing in the game, and give away nothing of the computer's sealed bid.
 
 ## Other rules
 - On a tie, an empty purse feeds the donkey nothing.
@@ -44,7 +41,8 @@
 - A bid or a step that isn't allowed is asked for again, and costs nothing. Answers ignore case and
   the spaces around them, and a blank line repeats the prompt. `?` means `help`.
 - At a bid, `fair` alone stands for what the step is worth, even 0: the figure that `hint` would give
-  and the chart shows. It prints no hint. If you hold less, it's refused like any other bad bid.
+  and the chart shows. It prints no hint. If you hold less, it's refused like any other bad bid, after
+  a line that gives that figure. No other refusal has that line.
 - `fair` is only a bid. At a step it's refused, and between days it repeats the question.
 - The end of input counts as `quit`. Leaving early still shows the chart, if any bids were opened.
 - A step's worth is rounded down, and is never more than the computer's purse and one carrot. Beside

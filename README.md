@@ -32,7 +32,7 @@ Type a number to bid, and a junction's letter, or `home`, to step. At any prompt
 purse that you need at every junction, `help` repeats the rules, and `quit` leaves.
 
 At a bid, `fair` bids what the step is worth, which is the figure that `hint` gives. If that's more
-than you hold, it's refused just as the number would be, and you're asked again.
+than you hold, it's refused: you're told the figure, and asked again.
 
 The computer works backward from nightfall. The purse needed at a junction is halfway between those
 at its best and its worst neighbor, and a step is worth half of the gap. Each farmer has their own
@@ -144,7 +144,8 @@ tested.
   whole games and matches on paper with its own books, and the program has to print exactly the same
   lines.
 - That `fair` bids the figure that a hint prints, and that the whole game, with all of the computer's
-  bids and steps, is the same as if you'd typed that number.
+  bids and steps, is the same as if you'd typed that number. That a refused `fair` gives that figure,
+  and that no other refusal does.
 - That a hint at a step warns of just the exits that are gifts.
 - That the map shows the paths that can be taken, which a test reads back from the drawing.
 - That the recorded turns all reach the chart, and its cells, bars and verdict.

@@ -243,6 +243,7 @@ spec fn is_public(session: Session, text: Str) -> Bool {
   text == words.turn_heading(session.state)
     or text == words.scene(session.paths, session.state, session.estimate.mode)
     or text == words.bid_prompt(session.state)
+    or text == words.price_out_of_reach(session.paths, session.estimate, session.state)
     or text == words.bad_bid(session.state)
     or text == words.hint(session.paths, session.estimate, session.state)
     or text == words.help_again(session.estimate.mode)
@@ -352,6 +353,10 @@ fn Session.ask_bid(edit self) -> Carrots {
     // A step can be worth more than the player holds, so `fair` is checked like any other bid.
     offer = if answer == "fair" { @estimate.fair_price(@paths, @state) } else { answer.to_int() }
     if offer is some(bid) and @state.can_afford(:player, bid) { return bid }
+    if answer == "fair" {
+      Console.print(words.price_out_of_reach(@paths, @estimate, @state))
+    }
+
     Console.print(words.bad_bid(@state))
   }
 }

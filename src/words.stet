@@ -102,6 +102,11 @@ pub fn bad_bid(state: Game) -> Text {
   "You hold {carrots(state.purses.player)}. Bid a whole number from 0 to {state.purses.player}."
 }
 
+pub fn price_out_of_reach(paths: Web, estimate: Estimate, state: Game) -> Text {
+  price = estimate.fair_price(paths, state)
+  "This step is worth up to {carrots(price)}, which is more than you hold."
+}
+
 pub fn opened_bids(bids: Amounts, before: Game, after: Game) -> Text {
   outcome = match bids.highest() {
     some(:player) => "You pay him {carrots(bids.player)}."
