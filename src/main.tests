@@ -1,24 +1,16 @@
 // These tests run the real main on a simulated machine.
 import server/scenarios { becomes_true, run_command, start_command }
+import ./end_to_end/driver { DayPlan, lines_of, refereed, ties, transcript }
+import ./end_to_end/screen {
+  bids_in, chart_rows, lines_starting, numbers_in, text_after, text_between,
+}
 import ./game { Carrots, Turns }
-import ./referee { Aside, Move, match_script_for, script_for }
-import ./scoring
+import ./referee { Aside, Move, Plan, script_for }
 
 fn with_tool(scene: fn()) { scenarios.run(main, autostart: false, scene) }
 
-// Plays to the end of the input, and returns what was printed.
-fn transcript(arguments: Str, input: Str) -> Text {
-  finished = run_command(arguments, input: input)
-  expect finished.exit_code == 0 and finished.stderr == ""
-  finished.stdout
-}
-
-fn numbers_in(line: Str) -> List<Int> {
-  line.words().filter_map(word => word.trim_chars(ascii_set(",.()")).to_int())
-}
-
 // Whichever of these is an exit gets taken, and the rest are refused.
-const any_step = "home\nd\nh\nk\ne\nl\na\no\ni\nb\np\nf\nm\nc\nq\ng\nj\nn\n"
+const any_step = "home d h k e l a o i b p f m c q g j n"
 
 test "the higher bidder pays, and leads" with scenarios {
   with_tool(() => {
@@ -35,8 +27,7 @@ test "the higher bidder pays, and leads" with scenarios {
 
 test "a tie leaves the donkey where it is" with scenarios {
   with_tool(() => {
-    (_, some(later)) = transcript("--seed 2", "14\n").cut_text("eats a carrot from each.\n")
-      else panic("there was no tie")
+    later = text_after(transcript("--seed 2", "14\n"), "eats a carrot from each.\n")
     expect later.contains("(I)") and later.contains("You 49, Buridan 49, eaten 2.")
   })
 }
@@ -52,7 +43,7 @@ test "a bad bid is asked for again, and costs nothing" with scenarios {
 
 test "a bad step is asked for again" with scenarios {
   with_tool(() => {
-    printed = transcript("--seed 2", "15\n{each("h", "i", "home", "3", "ef")}\nF\n")
+    printed = transcript("--seed 2", lines_of("15 {each("h", "i", "home", "3", "ef")} F"))
     expect printed.count("No path leads there from I.") == 1 and printed.contains("(F)")
   })
 }
@@ -68,7 +59,7 @@ test "any kind of space around an answer is ignored" with scenarios {
 
 test "help and quit work at both prompts" with scenarios {
   with_tool(() => {
-    printed = transcript("--seed 2", "{each("", "15\n")}HELP\nquit\n15\ne\n")
+    printed = transcript("--seed 2", lines_of("{each("", "15")} HELP quit 15 e"))
     expect printed.count("A donkey stands between") == 2
     expect printed.contains("You leave the donkey") and not printed.contains("Turn 2")
   })
@@ -76,7 +67,7 @@ test "help and quit work at both prompts" with scenarios {
 
 test "a hint shows the needs at both prompts, and changes nothing" with scenarios {
   with_tool(() => {
-    printed = transcript("--seed 2", "hint\n15\nhint\ne\n")
+    printed = transcript("--seed 2", lines_of("hint 15 hint e"))
     expect printed.count("The purse that you need") == 2
     expect printed.contains("You hold 50. This step is worth up to 16 carrots.")  // (72 - 39) / 2
     expect printed.contains("You hold 35. You'd need 39 at E, 67 at F, 45 at L, 72 at M.")
@@ -87,7 +78,7 @@ test "a hint shows the needs at both prompts, and changes nothing" with scenario
 test "the chart closes a game that was left, if any bids were opened" with scenarios {
   with_tool(() => {
     expect not transcript("--seed 2", "quit\n").contains("WHERE YOU OVERPAID")
-    printed = transcript("--seed 2", "20\ne\nquit\n")
+    printed = transcript("--seed 2", lines_of("20 e quit"))
     expect printed.contains("   1   I    50    55   14     20     16  ================#### +4\n")
     expect printed.ends_with("You overpaid by 4 carrots, on turn 1 at I.\n")
   })
@@ -96,7 +87,7 @@ test "the chart closes a game that was left, if any bids were opened" with scena
 test "paying away a purse that was enough to win is overpaying" with scenarios {
   with_tool(() => {
     answers = "18 E 15 H 15 17 H 17 20 16 H 14 21 14 hint 20 hint"
-    printed = transcript("--seed 2", answers.replace(" ", "\n"))
+    printed = transcript("--seed 2", lines_of(answers))
     expect printed.contains("You hold 59. You'd need 67 at I, 90 at J, 73 at P, 85 at Q.")
     expect printed.contains("You hold 79. This step is worth up to 12 carrots.")  // 79 - 67
     expect printed.contains("  11   M    79    78   10     20     12  ============######## +8\n")
@@ -105,7 +96,7 @@ test "paying away a purse that was enough to win is overpaying" with scenarios {
 
 test "beside RIVAL, a purse that's just enough can only match the computer's" with scenarios {
   with_tool(() => {
-    printed = transcript("--seed 7", "9\nE\n16\n16\nhint\n24\nhint\n")
+    printed = transcript("--seed 7", lines_of("9 E 16 16 hint 24 hint"))
     expect printed.contains("You 77, Buridan 23, eaten 0.")
     expect printed.contains("You hold 53. You'd need 60 at F, 88 at G, 54 at I, x at RIVAL.")
     expect printed.contains("You hold 77. This step is worth up to 23 carrots.")
@@ -133,11 +124,7 @@ test "a wrong option is refused" with scenarios {
 
 type Modest = Int where 0 <= it <= 25
 
-fn typed(bids: [Modest]) -> Text { bids.map(bid => "{bid}\n{any_step}").join("") }
-
-fn computer_bids(printed: Str) -> List<Int> {
-  printed.lines().filter(line => line.starts_with("You bid ")).map(line => numbers_in(line)[1])
-}
+fn typed(bids: [Modest]) -> Text { bids.map(bid => lines_of("{bid} {any_step}")).join("") }
 
 test "the computer's bid doesn't depend on the player's" (
   seed: u32,
@@ -148,8 +135,8 @@ test "the computer's bid doesn't depend on the player's" (
   with_tool(() => {
     arguments = "--seed {seed} --rival {skill.name}"
     start = typed(earlier[..each(0..=2)])
-    with_nothing = computer_bids(transcript(arguments, "{start}0\n"))
-    with_bid = computer_bids(transcript(arguments, "{start}{bid}\n"))
+    with_nothing = bids_in(transcript(arguments, "{start}0\n"), :computer)
+    with_bid = bids_in(transcript(arguments, "{start}{bid}\n"), :computer)
     expect with_bid == with_nothing or with_bid == with_nothing[..with_nothing.size - 1]
   })
 }
@@ -181,9 +168,7 @@ test "a whole game's carrots add up" (seed: u32, skill: Skill, bids: [Modest; 20
       }
     }
 
-    expect turns <= 20
-    (_, some(chart)) = printed.cut_text("Yours  Worth\n") else panic("there's no chart")
-    expect chart.lines().find("") == turns
+    expect 1 <= turns <= 20 and chart_rows(printed).size == turns
     expect printed.contains("You win!") == printed.contains("(HOME)")
     expect printed.contains("Buridan wins.") == printed.contains("(RIVAL)")
     if not (printed.contains("(HOME)") or printed.contains("(RIVAL)")) {
@@ -197,7 +182,7 @@ test "matching every bid keeps the donkey still until nightfall" with scenarios 
     // The seed repeats the game, so each run reveals the next bid to match.
     var input = ""
     for turn in 0..20 {
-      input += "{computer_bids(transcript("--seed 2", input + "0\n"))[turn]}\n"
+      input += "{bids_in(transcript("--seed 2", input + "0\n"), :computer)[turn]}\n"
     }
 
     printed = transcript("--seed 2", input)
@@ -206,36 +191,16 @@ test "matching every bid keeps the donkey still until nightfall" with scenarios 
   })
 }
 
-// Plays the moves, expects just the lines that the referee does, and returns them.
-fn refereed(seed: u32, skill: Skill, moves: [Move], max_lines: Int = 1000) -> Text {
-  script = script_for(seed, skill, moves, max_lines)
-  printed = transcript("--seed {seed} --rival {skill.name}", script.input)
-  expect printed.split('\n').list() == script.output.split('\n').list()
-  printed
-}
-
-fn ties(count: Int, aside: Aside? = none) -> List<Move> {
-  List.filled(count, Move { bid: :matching, aside })
-}
-
-// Random moves soon end a game, so it opens with some ties to reach the later turns too.
-test "a whole game prints just what the referee expects" (
-  seed: u32,
-  skill: Skill,
-  opening_ties: Turns,
-  moves: [Move; 20],
-) with scenarios {
-  with_tool(() => {
-    _ = refereed(seed, skill, ties(opening_ties) + moves[opening_ties..])
-  })
+test "a whole game prints just what the referee expects" (seed: u32, skill: Skill, day: DayPlan)
+    with scenarios {
+  with_tool(() => { _ = refereed(seed, skill, :game(day.all_moves())) })
 }
 
 test "on every turn, the donkey takes the step that was typed" with scenarios {
   with_tool(() => {
     turn = each(1..=20)
-    printed =
-      refereed(2, :dozy, ties(turn - 1) + [Move { bid: :just_over, step: :exit(each(0, 3)) }])
-    expect printed.contains("You pay him")
+    moves = ties(turn - 1) + [Move { bid: :just_over, step: :exit(each(0, 3)) }]
+    expect refereed(2, :dozy, :game(moves)).contains("You pay him")
   })
 }
 
@@ -243,16 +208,16 @@ test "asides on every turn leave the game as it was" with scenarios {
   with_tool(() => {
     aside = each(Aside.all)
     moves = ties(16, aside) + List.filled(4, Move { bid: :just_over, step: :exit(0), aside })
-    expect refereed(2, :dozy, moves).contains("Turn 20 of 20")
+    expect refereed(2, :dozy, :game(moves)).contains("Turn 20 of 20")
   })
 }
 
 test "each skill plays its own game, and dozy is the default" with scenarios {
   with_tool(() => {
-    bids_by_skill = Skill.all.map(skill => computer_bids(refereed(2, skill, ties(6))))
+    bids_by_skill = Skill.all.map(skill => bids_in(refereed(2, skill, :game(ties(6))), :computer))
     expect Set.of(bids_by_skill).size == 3
 
-    script = script_for(2, :dozy, ties(6))
+    script = script_for(2, :dozy, :game(ties(6)))
     expect transcript("--seed 2", script.input) == script.output
   })
 }
@@ -260,9 +225,10 @@ test "each skill plays its own game, and dozy is the default" with scenarios {
 test "a player with an empty purse still ties, and still bids on the last turn" with scenarios {
   with_tool(() => {
     all_in = [Move { bid: :exactly(100) }]
-    expect refereed(2, :dozy, ties(15) + all_in + ties(4)).contains("eats one of his carrots.")
+    expect refereed(2, :dozy, :game(ties(15) + all_in + ties(4)))
+      .contains("eats one of his carrots.")
 
-    printed = refereed(2, :dozy, ties(18) + all_in + ties(1))
+    printed = refereed(2, :dozy, :game(ties(18) + all_in + ties(1)))
     expect printed.contains("(0 to 0)\nYou bid 0, and Buridan bid")
     expect printed.contains("It's a draw.")
   })
@@ -272,8 +238,8 @@ test "the bid that ends the game isn't overpaid, unless the player leaves before
     with scenarios {
   with_tool(() => {
     moves = ties(19) + [Move { bid: :exactly(31) }]
-    expect refereed(2, :dozy, moves).ends_with("You never overpaid.\n")
-    expect refereed(2, :dozy, moves, max_lines: 20)
+    expect refereed(2, :dozy, :game(moves)).ends_with("You never overpaid.\n")
+    expect refereed(2, :dozy, :game(moves), max_lines: 20)
       .ends_with("You overpaid by 31 carrots, on turn 20 at I.\n")
   })
 }
@@ -281,11 +247,11 @@ test "the bid that ends the game isn't overpaid, unless the player leaves before
 test "a careful player can win, and the last bid can then be a whole purse" with scenarios {
   with_tool(() => {
     careful = List.filled(20, Move { bid: :careful, aside: :hint })
-    won = refereed(3, :dozy, careful)
+    won = refereed(3, :dozy, :game(careful))
     expect won.contains("You win!")
 
-    last_turn = computer_bids(won).size
-    lavish = refereed(3, :dozy, careful[..last_turn - 1] + [Move { bid: :exactly(100) }])
+    last_turn = bids_in(won, :computer).size
+    lavish = refereed(3, :dozy, :game(careful[..last_turn - 1] + [Move { bid: :exactly(100) }]))
     expect lavish.contains("You win!") and lavish.ends_with("You never overpaid.\n")
   })
 }
@@ -293,7 +259,7 @@ test "a careful player can win, and the last bid can then be a whole purse" with
 test "quit and the end of input leave in the same way, at any prompt" with scenarios {
   with_tool(() => {
     moves = List.filled(3, Move { bid: :just_over, step: :exit(0), aside: :refused })
-    script = script_for(2, :dozy, moves, max_lines: each(0..8))
+    script = script_for(2, :dozy, :game(moves), max_lines: each(0..8))
     expect transcript("--seed 2", script.input + each("", " Quit \n0\n")) == script.output
   })
 }
@@ -310,8 +276,8 @@ test "a match has from 1 to 9 days" with scenarios {
 
 test "a match that's left at once has no chart and no table" with scenarios {
   with_tool(() => {
-    printed = transcript("--seed 2 --days 3", "hint\nquit\n")
-    (_, some(single)) = transcript("--seed 2", "").cut_text("== Turn 1") else panic("no turn began")
+    printed = transcript("--seed 2 --days 3", lines_of("hint quit"))
+    single = text_after(transcript("--seed 2", ""), "== Turn 1")
     expect printed.contains("{single.cut_text("Buridan has").0}Steps: 3 to HOME, 3 to RIVAL.\n")
     expect printed.contains("(52)") and printed.contains("worth up to 16 carrots.")
     expect printed.ends_with("its thoughts.\n\nThe match is unfinished: You 0, Buridan 0.\n")
@@ -319,27 +285,28 @@ test "a match that's left at once has no chart and no table" with scenarios {
 }
 
 // The donkey goes straight to RIVAL.
-const lost_day = "0\n0\n0\n"
+const lost_day = "0 0 0"
 
 test "between days, only next goes on, and the next day starts afresh" with scenarios {
   with_tool(() => {
-    printed = transcript("--seed 4294967295 --days 2", "{lost_day}\n7\nhint\n NEXT \n0\nquit\n")
+    input = lines_of(lost_day) + "\n7\nhint\n NEXT \n0\nquit\n"
+    printed = transcript("--seed 4294967295 --days 2", input)
     question = "Type next for day 2, or quit.\n"
-    (_, some(second)) = printed.cut_text(
-      "for a step.\n\nScore: You 0, Buridan 2.\n{question.repeat(4)}\nDay 2 of 2. Web 0.\n"
-    ) else panic("day 2 didn't begin")
+    second = text_after(
+      printed,
+      "for a step.\n\nScore: You 0, Buridan 2.\n{question.repeat(4)}\nDay 2 of 2. Web 0.\n",
+    )
 
     expect second.contains("Carrots: You 50, Buridan 50, eaten 0.") and not second.contains("Score")
-    (_, some(chart)) = second.cut_text("Yours  Worth\n") else panic("there's no chart")
-    expect chart.lines().find("") == 1
+    expect chart_rows(second).size == 1
     expect printed.ends_with("\nThe match is unfinished: You 0, Buridan 2.\n")
   })
 }
 
 test "help and leaving work between days" with scenarios {
   with_tool(() => {
-    answers = "{each("Help", "?")}\n{each("", "quit\nnext\n")}"
-    printed = transcript("--seed 4294967295 --days 2", lost_day + answers)
+    answers = "{lost_day} {each("Help", "?")} {each("", "quit next")}"
+    printed = transcript("--seed 4294967295 --days 2", lines_of(answers))
     expect printed.count("This is a match") == 2 and printed.count("Type next for day 2") == 2
     expect not printed.contains("Day 2 of 2")
     expect printed.ends_with("\nThe match is unfinished: You 0, Buridan 2.\n")
@@ -349,8 +316,8 @@ test "help and leaving work between days" with scenarios {
 test "the closing table has a row for each finished day, and none for one that's cut short"
     with scenarios {
   with_tool(() => {
-    later = each("", "next\n", "next\n0\nquit\n")
-    expect transcript("--seed 4294967295 --days 2", lost_day + later).lines().last_items(6) == [
+    answers = "{lost_day} {each("", "next", "next 0 quit")}"
+    expect transcript("--seed 4294967295 --days 2", lines_of(answers)).lines().last_items(6) == [
       "THE MATCH",
       "",
       "Day         Web  Turns  Ended  You  Buridan  Overpaid",
@@ -361,25 +328,14 @@ test "the closing table has a row for each finished day, and none for one that's
   })
 }
 
-fn refereed_match(seed: u32, skill: Skill, days: [List<Move>], max_lines: Int = 1000) -> Text {
-  script = match_script_for(seed, skill, days, max_lines)
-  printed = transcript("--seed {seed} --rival {skill.name} --days {days.size}", script.input)
-  expect printed.split('\n').list() == script.output.split('\n').list()
-  printed
-}
-
-data DayPlan { opening_ties: Turns, moves: [Move; 20] }
-
-fn DayPlan.all_moves(self) -> List<Move> { ties(@opening_ties) + @moves[@opening_ties..] }
-
 test "a whole match prints just what the referee expects" (
   seed: u32,
   skill: Skill,
   length: scoreboard.Length,
-  plans: [DayPlan; 9],
+  days: [DayPlan; 9],
 ) with scenarios {
   with_tool(() => {
-    printed = refereed_match(seed, skill, plans[..length].map(plan => plan.all_moves()))
+    printed = refereed(seed, skill, :days(days[..length].map(day => day.all_moves())))
     expect not printed.contains("unfinished")
   })
 }
@@ -392,21 +348,21 @@ fn day_to_rival() -> List<Move> { List.filled(20, Move { bid: :exactly(0) }) }
 test "a match stops once its winner is certain, and goes on while it could be drawn"
     with scenarios {
   with_tool(() => {
-    won = refereed_match(2, :dozy, [day_to_home(), day_won_at_nightfall(), day_to_rival()])
+    won = refereed(2, :dozy, :days([day_to_home(), day_won_at_nightfall(), day_to_rival()]))
     expect won.ends_with("\nYou win the match, 3 to 0.\n") and not won.contains("day 3")
 
     drawn =
-      refereed_match(2, :dozy, [day_won_at_nightfall(), day_won_at_nightfall(), day_to_rival()])
+      refereed(2, :dozy, :days([day_won_at_nightfall(), day_won_at_nightfall(), day_to_rival()]))
     expect drawn.ends_with("\nThe match is drawn, 2 to 2.\n")
 
-    lost = refereed_match(2, :dozy, [day_won_at_nightfall(), day_to_rival(), day_to_rival()])
+    lost = refereed(2, :dozy, :days([day_won_at_nightfall(), day_to_rival(), day_to_rival()]))
     expect lost.ends_with("\nBuridan wins the match, 4 to 1.\n")
   })
 }
 
 test "nine days of ties score nothing" with scenarios {
   with_tool(() => {
-    printed = refereed_match(4_294_967_290, :shrewd, List.filled(9, ties(20)))
+    printed = refereed(4_294_967_290, :shrewd, :days(List.filled(9, ties(20))))
     expect printed.count("Nobody scores.") == 9 and printed.ends_with("drawn, 0 to 0.\n")
   })
 }
@@ -417,12 +373,11 @@ test "a whole purse for the nightfall point isn't overpaid, unless the player le
     // Selling one step and buying it back leaves the player richer.
     moves = [Move { bid: :just_under }, Move { bid: :just_over }] + ties(17)
     day = moves + [Move { bid: :exactly(100), aside: :hint }]
-    (_, some(ending)) =
-      refereed_match(2, :dozy, [day]).cut_text("Turn 20") else panic("it was short")
+    ending = text_after(refereed(2, :dozy, :days([day])), "Turn 20")
     expect ending.contains("You pay him") and ending.contains("You score 1.")
     expect ending.lines().any(line => line.starts_with("  20 ") and line.ends_with("="))
 
-    left = refereed_match(2, :dozy, [day], max_lines: 22)
+    left = refereed(2, :dozy, :days([day]), max_lines: 22)
     expect left.lines().any(line => line.starts_with("  20 ") and line.has('#'))
     expect left.ends_with("\nThe match is unfinished: You 0, Buridan 0.\n")
   })
@@ -431,17 +386,11 @@ test "a whole purse for the nightfall point isn't overpaid, unless the player le
 test "quit and the end of input leave the whole match, at any prompt" with scenarios {
   with_tool(() => {
     day = [Move { bid: :exactly(30) }] + day_to_rival()
-    script = match_script_for(2, :dozy, List.filled(9, day), each(0..20))
+    script = script_for(2, :dozy, :days(List.filled(9, day)), each(0..20))
     expect transcript("--seed 2 --days 9", script.input + each("", "quit\nnext\n0\n"))
       == script.output
     expect script.output.contains("The match is unfinished")
   })
-}
-
-// What's printed between a day's heading and its score.
-fn day_in(printed: Str, heading: Str) -> Text {
-  (_, some(rest)) = printed.cut_text(heading) else panic("that day wasn't played")
-  rest.cut_text("\nScore: ").0
 }
 
 test "a later day plays as a match of one day does on its number" (
@@ -451,22 +400,17 @@ test "a later day plays as a match of one day does on its number" (
   second: DayPlan,
 ) with scenarios {
   with_tool(() => {
-    both = refereed_match(seed, skill, [first.all_moves(), second.all_moves()])
-    alone = refereed_match(seed +% 1, skill, [second.all_moves()])
-    expect day_in(both, "Day 2 of 2.") == day_in(alone, "Day 1 of 1.")
+    both = refereed(seed, skill, :days([first.all_moves(), second.all_moves()]))
+    alone = refereed(seed +% 1, skill, :days([second.all_moves()]))
+    expect text_between(both, "Day 2 of 2.", "\nScore: ")
+      == text_between(alone, "Day 1 of 1.", "\nScore: ")
   })
-}
-
-fn lines_of(answers: Str) -> Text { answers.replace(" ", "\n") + "\n" }
-
-fn player_bids(printed: Str) -> List<Int> {
-  printed.lines().filter(line => line.starts_with("You bid ")).map(line => numbers_in(line)[0])
 }
 
 test "fair bids what the step is worth, just as if that number were typed" with scenarios {
   with_tool(() => {
     printed = transcript("--seed 2", "fair\ne\n FAIR \nh\nquit\n")
-    expect player_bids(printed) == [16, 18] and computer_bids(printed) == [14, 9]
+    expect bids_in(printed, :player) == [16, 18] and bids_in(printed, :computer) == [14, 9]
     expect printed.contains("You 16, Buridan 84") and not printed.contains("The purse that you")
     expect printed.contains("14     16     16  =") and printed.contains("9     18     18  =")
     expect printed.ends_with("You never overpaid.\n")
@@ -480,7 +424,7 @@ const fair_day = "fair fair E fair H fair fair E fair H fair fair fair E fair H 
 test "fair at every bid can win a game" with scenarios {
   with_tool(() => {
     printed = transcript("--seed 3", lines_of(fair_day))
-    expect player_bids(printed) == [8, 17, 17, 30, 8, 17, 36, 8, 12, 18, 42]
+    expect bids_in(printed, :player) == [8, 17, 17, 30, 8, 17, 36, 8, 12, 18, 42]
     expect printed.contains("You win!") and printed.ends_with("You never overpaid.\n")
   })
 }
@@ -496,7 +440,7 @@ test "fair follows a match's prices, with or without a hint first" with scenario
 test "fair bids 0 for a step that's worth nothing" with scenarios {
   with_tool(() => {
     printed = transcript("--seed 57 --rival shrewd", lines_of("fair fair"))
-    expect player_bids(printed) == [0, 0] and computer_bids(printed) == [0, 1]
+    expect bids_in(printed, :player) == [0, 0] and bids_in(printed, :computer) == [0, 1]
     expect printed.contains("bid 0.\nThe donkey stands still, and eats a carrot from each.")
   })
 }
@@ -505,12 +449,10 @@ test "only the word fair alone is a bid, and it's never a step" with scenarios {
   with_tool(() => {
     printed = transcript("--seed 2", "fair 2\nfairly\nfair\nfair\ne\n")
     expect printed.count("You hold 50 carrots. Bid a whole number from 0 to 50.") == 2
-    expect player_bids(printed) == [16]
+    expect bids_in(printed, :player) == [16]
 
     question = "Where do you lead the donkey? (E, F, L, M)\n"
-    (_, some(later)) = printed.cut_text(
-      "{question}No path leads there from I.\n{question}\n== Turn 2 "
-    ) else panic("the step wasn't asked for again")
+    later = text_after(printed, "{question}No path leads there from I.\n{question}\n== Turn 2 ")
     expect later.contains("(E)") and later.contains("Carrots: You 34, Buridan 66, eaten 0.")
   })
 }
@@ -518,11 +460,10 @@ test "only the word fair alone is a bid, and it's never a step" with scenarios {
 test "fair between days repeats the question, and isn't kept for the next day" with scenarios {
   with_tool(() => {
     printed = transcript("--seed 3 --days 2", lines_of("{fair_day} fair next"))
-    expect player_bids(printed) == [8, 16, 16, 31, 8, 16, 39, 8, 6, 12, 24]
+    expect bids_in(printed, :player) == [8, 16, 16, 31, 8, 16, 39, 8, 6, 12, 24]
 
     question = "Type next for day 2, or quit.\n"
-    (_, some(second)) = printed.cut_text("Score: You 2, Buridan 0.\n{question.repeat(2)}\nDay 2")
-      else panic("day 2 didn't begin")
+    second = text_after(printed, "Score: You 2, Buridan 0.\n{question.repeat(2)}\nDay 2")
     expect second.contains("Carrots: You 50, Buridan 50, eaten 0.")
     expect second.contains("What's yours? (0 to 50)\n\nYou leave the donkey")
   })
@@ -535,7 +476,7 @@ test "fair is refused just when the step is worth more than the player holds" wi
     printed = transcript("--seed 2", lines_of("{start} fair 0"))
     expect printed.contains("You hold {held}. This step is worth up to 18 carrots.")
     expect printed.contains("Bid a whole number from 0 to {held}.") == (held < 18)
-    expect player_bids(printed)[1] == if held < 18 { 0 } else { 18 }
+    expect bids_in(printed, :player)[1] == if held < 18 { 0 } else { 18 }
 
     reason = "This step is worth up to 18 carrots, which is more than you hold.\n"
     expect printed.count(reason) == if held < 18 { 1 } else { 0 }
@@ -554,7 +495,7 @@ test "on every turn, fair follows the prices of a match's later days too" with s
   with_tool(() => {
     turn = each(1..=20)
     day = ties(turn - 1) + [Move { bid: :fair }] + ties(20 - turn)
-    expect refereed_match(2, :dozy, List.filled(3, day)).contains("Day 3 of 3")
+    expect refereed(2, :dozy, :days(List.filled(3, day))).contains("Day 3 of 3")
   })
 }
 
@@ -564,20 +505,16 @@ type LineCount = Int where 1 <= it <= 100
 test "a turn that's bid with fair is never overpaid, even if the player then leaves" (
   seed: u32,
   skill: Skill,
-  plan: DayPlan,
+  day: DayPlan,
   fair_from: Turns,
   max_lines: LineCount,
 ) with scenarios {
   with_tool(() => {
-    moves = plan.all_moves()[..fair_from] + List.filled(20, Move { bid: :fair })
-    printed = match each(scoring.Mode.all) {
-      :single_game => refereed(seed, skill, moves, max_lines)
-      :match_day => refereed_match(seed, skill, [moves], max_lines)
-    }
-
-    (_, chart) = printed.cut_text("Yours  Worth\n")
-    rows = (chart else "").cut_text("\n\n").0.lines()
-    expect rows.size == player_bids(printed).size
+    moves = day.all_moves()[..fair_from] + List.filled(20, Move { bid: :fair })
+    plan: Plan = each(:game(moves), :days([moves]))
+    printed = refereed(seed, skill, plan, max_lines)
+    rows = chart_rows(printed)
+    expect rows.size == bids_in(printed, :player).size
     for at, row in rows {
       if moves[at].bid == :fair { expect not row.has('#') and not row.has('+') }
     }
@@ -587,22 +524,18 @@ test "a turn that's bid with fair is never overpaid, even if the player then lea
 test "the game is the same whether fair is typed, or the figure that a hint gave" (
   seed: u32,
   skill: Skill,
-  plan: DayPlan,
+  day: DayPlan,
   uses_fair: [Bool; 20],
 ) with scenarios {
   with_tool(() => {
-    moves = plan.all_moves()
+    moves = day.all_moves()
     hinted = List.filled_by(20, at => {
       Move { ..moves[at], bid: if uses_fair[at] { :fair } else { moves[at].bid }, aside: :hint }
     })
 
-    (days, script) = match each(scoring.Mode.all) {
-      :single_game => ("", script_for(seed, skill, hinted))
-      :match_day => (" --days 1", match_script_for(seed, skill, [hinted], 1000))
-    }
-
-    arguments = "--seed {seed} --rival {skill.name}{days}"
-    printed = transcript(arguments, script.input)
+    plan: Plan = each(:game(hinted), :days([hinted]))
+    script = script_for(seed, skill, plan)
+    printed = transcript(script.arguments, script.input)
 
     // Each prompt takes one answer, so the latest hint above it has the figure.
     answers = script.input.lines()
@@ -622,7 +555,7 @@ test "the game is the same whether fair is typed, or the figure that a hint gave
       }
     }
 
-    expect transcript(arguments, numbers.join("\n")) == without_reasons
+    expect transcript(script.arguments, numbers.join("\n")) == without_reasons
   })
 }
 
@@ -630,8 +563,8 @@ test "fair outbids an empty purse, where ties would lose the match" with scenari
   with_tool(() => {
     answers = "0 0 24 d 26 25 24 0 0 0 0 1 0 2 0 0 5 hint fair f fair j fair i fair e"
     printed = transcript("--seed 294 --rival shrewd --days 1", lines_of(answers))
-    (_, some(later)) = printed.cut_text("Turn 17 of 20") else panic("it was short")
-    expect player_bids(later) == [1, 2, 4, 8] and computer_bids(later) == [0, 1, 2, 5]
+    later = text_after(printed, "Turn 17 of 20")
+    expect bids_in(later, :player) == [1, 2, 4, 8] and bids_in(later, :computer) == [0, 1, 2, 5]
     expect later.contains("You hold 90. This step is worth up to 1 carrot.\n")
     expect later.contains("You never overpaid.\n")
     expect later.ends_with("\nYou win the match, 1 to 0.\n")
@@ -642,7 +575,7 @@ test "on the last turn, fair buys the nightfall point with a lead of one carrot"
   with_tool(() => {
     answers = "9 e 7 d 0 0 19 e 24 d 35 0 0 0 49 i 16 11 24 4 11 18 13 12 fair e"
     printed = transcript("--seed 14 --days 1", lines_of(answers))
-    (_, some(later)) = printed.cut_text("Turn 20 of 20") else panic("it was short")
+    later = text_after(printed, "Turn 20 of 20")
     expect later.contains("You bid 42, and Buridan bid 41.\n")
     expect later.lines().any(line => numbers_in(line) == [20, 42, 42, 41, 42, 42])
     expect later.ends_with("\nYou win the match, 1 to 0.\n")
@@ -669,25 +602,23 @@ test "paying extra to make sure of 2 points is overpaying" with scenarios {
   })
 }
 
-// What's printed between a turn's heading and the next one.
-fn turn_in(printed: Str, turn: Int) -> Text {
-  (_, some(rest)) = printed.cut_text("== Turn {turn} of") else panic("that turn wasn't played")
-  rest.cut_text("\n== Turn").0
-}
-
 test "in a match, Buridan doesn't lead the donkey beside HOME for a richer player" with scenarios {
   with_tool(() => {
     answers = "20 e 20 d 10 10 20 d 17 16 10 20 d 26 10 d 43 10 d 22 h 4"
-    expect turn_in(transcript("--seed 26 --days 1", lines_of(answers)), 15)
+    printed = transcript("--seed 26 --days 1", lines_of(answers))
+    expect text_between(printed, "== Turn 15 of", "\n== Turn")
       .ends_with("He pays you 9 carrots.\nBuridan leads the donkey to L.\n")
   })
 }
 
 test "in a single game, Buridan takes a gift only when his other exit is HOME" with scenarios {
   with_tool(() => {
-    expect turn_in(transcript("--seed 354", lines_of("2 27 2 q 4 p 6 o 8 k 0")), 7)
+    avoided = transcript("--seed 354", lines_of("2 27 2 q 4 p 6 o 8 k 0"))
+    expect text_between(avoided, "== Turn 7 of", "\n== Turn")
       .ends_with("He pays you 9 carrots.\nBuridan leads the donkey to O.\n")
-    expect turn_in(transcript("--seed 201", lines_of("5 0 7 j 14 i 0 21 l 15 k 0")), 8)
+
+    forced = transcript("--seed 201", lines_of("5 0 7 j 14 i 0 21 l 15 k 0"))
+    expect text_between(forced, "== Turn 8 of", "\n== Turn")
       .ends_with("Buridan leads the donkey to H.\n")
   })
 }
@@ -695,8 +626,7 @@ test "in a single game, Buridan takes a gift only when his other exit is HOME" w
 test "a hint warns of a gift, and the player may still go there" with scenarios {
   with_tool(() => {
     printed = transcript("--seed 865", lines_of("24 h 6 k 20 30 k 11 10 21 20 8 13 hint g"))
-    (_, some(later)) = printed.cut_text("You hold 40. You'd need 87 at G, 94 at M, 94 at N.\n")
-      else panic("there was no hint")
+    later = text_after(printed, "You hold 40. You'd need 87 at G, 94 at M, 94 at N.\n")
     expect later.lines()[..2] == [
       "From G, Buridan can outbid you and reach RIVAL.",
       "Where do you lead the donkey? (G, M, N)",
@@ -705,20 +635,16 @@ test "a hint warns of a gift, and the player may still go there" with scenarios 
   })
 }
 
-fn warnings_in(printed: Str) -> List<Str> {
-  printed.lines().filter(line => line.starts_with("From "))
-}
-
 test "a hint warns of each gift in the prompt's order, and equal purses make none" with scenarios {
   with_tool(() => {
-    expect warnings_in(transcript("--seed 23", lines_of("14 17 hint"))) == [
+    expect lines_starting(transcript("--seed 23", lines_of("14 17 hint")), "From ") == [
       "From J, Buridan can outbid you and reach RIVAL.",
       "From N, Buridan can outbid you and reach RIVAL.",
     ]
 
     level = transcript("--seed 141", lines_of("0 17 hint"))
     expect level.contains("You hold 50. You'd need") and level.contains(" at G")
-    expect warnings_in(level).is_empty()
+    expect lines_starting(level, "From ").is_empty()
   })
 }
 

@@ -27,7 +27,10 @@ pub type Aside = hint | help | blank | refused
 
 pub data Move { bid: Bid, step: Step = :cheapest, aside: Aside? = none }
 
-pub data Script { input: Text, output: Text }
+// The moves of a single game, or of each day of a match.
+pub type Plan = game(List<Move>) | days(List<List<Move>>)
+
+pub data Script { arguments: Text, input: Text, output: Text }
 
 type Left {}
 
@@ -63,25 +66,28 @@ fn Referee.new(
 
 fn opening(seed: u32, skill: Skill, mode: Mode) -> Script {
   title = "THE UNDECIDED DONKEY\nWeb {seed}. Buridan looks {skill.name} today."
-  Script { input: "", output: "{title}\n\n{words.help(mode)}\n" }
+  arguments = "--seed {seed} --rival {skill.name}"
+  Script { arguments, input: "", output: "{title}\n\n{words.help(mode)}\n" }
 }
 
 // The input ends after `max_lines`, or when the moves run out.
-pub fn script_for(seed: u32, skill: Skill, moves: [Move], max_lines: Int = 1000) -> Script {
+pub fn script_for(seed: u32, skill: Skill, plan: Plan, max_lines: Int = 1000) -> Script {
+  match plan {
+    :game(moves) => game_script(seed, skill, moves, max_lines)
+    :days(days) => match_script(seed, skill, days, max_lines)
+  }
+}
+
+fn game_script(seed: u32, skill: Skill, moves: [Move], max_lines: Int) -> Script {
   var referee =
     Referee.new(seed, skill, :single_game, max_lines, opening(seed, skill, :single_game))
   _ = referee.play_and_chart(moves)
   referee.script
 }
 
-// The same for a match, which is as long as the list of each day's moves.
-pub fn match_script_for(
-  first_seed: u32,
-  skill: Skill,
-  days: [List<Move>],
-  max_lines: Int,
-) -> Script {
-  start = opening(first_seed, skill, :match_day)
+fn match_script(first_seed: u32, skill: Skill, days: [List<Move>], max_lines: Int) -> Script {
+  var start = opening(first_seed, skill, :match_day)
+  start.arguments += " --days {days.size}"
   var referee = Referee.new(first_seed, skill, :match_day, max_lines, start)
   var seed = first_seed, ours = 0, his = 0, rows = "", is_finished = false
   for at, moves in days {
