@@ -1,69 +1,13 @@
 // These tests run the real main on a simulated machine.
-import server/scenarios { becomes_true, run_command, start_command }
+import server/scenarios { run_command }
 import ./end_to_end/driver { DayPlan, lines_of, refereed, ties, transcript }
 import ./end_to_end/screen {
   bids_in, chart_rows, lines_starting, numbers_in, text_after, text_between,
 }
 import ./game { Carrots, Turns }
-import ./referee { Aside, Move, Plan, script_for }
+import ./referee { Move, Plan, script_for }
 
-fn with_tool(scene: fn()) { scenarios.run(main, autostart: false, scene) }
-
-// Whichever of these is an exit gets taken, and the rest are refused.
-const any_step = "home d h k e l a o i b p f m c q g j n"
-
-test "the higher bidder pays, and leads" with scenarios {
-  with_tool(() => {
-    ours = transcript("--seed 2", "15\n e \n")
-    expect ours.contains("You bid 15, and Buridan bid 14.\nYou pay him 15 carrots.\n")
-    expect ours.contains("Where do you lead the donkey? (E, F, L, M)\n")
-    expect ours.contains("(E)") and ours.contains("You 35, Buridan 65, eaten 0.")
-
-    his = transcript("--seed 2", "13\n")
-    expect his.contains("He pays you 14 carrots.\nBuridan leads the donkey to M.\n")
-    expect his.contains("(M)") and his.contains("You 64, Buridan 36, eaten 0.")
-  })
-}
-
-test "a tie leaves the donkey where it is" with scenarios {
-  with_tool(() => {
-    later = text_after(transcript("--seed 2", "14\n"), "eats a carrot from each.\n")
-    expect later.contains("(I)") and later.contains("You 49, Buridan 49, eaten 2.")
-  })
-}
-
-test "a bad bid is asked for again, and costs nothing" with scenarios {
-  with_tool(() => {
-    bad = each("51", "-1", "1.5", "e", "1 2", "99999999999999999999999", "é")
-    printed = transcript("--seed 2", "{bad}\n\n15\n")
-    expect printed.count("You hold 50 carrots. Bid a whole number from 0 to 50.") == 1
-    expect printed.contains("You bid 15, and Buridan bid 14.")
-  })
-}
-
-test "a bad step is asked for again" with scenarios {
-  with_tool(() => {
-    printed = transcript("--seed 2", lines_of("15 {each("h", "i", "home", "3", "ef")} F"))
-    expect printed.count("No path leads there from I.") == 1 and printed.contains("(F)")
-  })
-}
-
-test "any kind of space around an answer is ignored" with scenarios {
-  with_tool(() => {
-    space = each(" ", "\t", "\u{a0}", "\u{3000}")
-    answers = ["", "hint", "15", "e", "quit"]
-    padded = answers.map(answer => "{space}{answer}{space}").join("\n")
-    expect transcript("--seed 2", padded) == transcript("--seed 2", answers.join("\n"))
-  })
-}
-
-test "help and quit work at both prompts" with scenarios {
-  with_tool(() => {
-    printed = transcript("--seed 2", lines_of("{each("", "15")} HELP quit 15 e"))
-    expect printed.count("A donkey stands between") == 2
-    expect printed.contains("You leave the donkey") and not printed.contains("Turn 2")
-  })
-}
+pub fn with_tool(scene: fn()) { scenarios.run(main, autostart: false, scene) }
 
 test "a hint shows the needs at both prompts, and changes nothing" with scenarios {
   with_tool(() => {
@@ -103,112 +47,10 @@ test "beside RIVAL, a purse that's just enough can only match the computer's" wi
   })
 }
 
-test "each prompt is shown before its answer is awaited" with scenarios {
-  with_tool(() => {
-    process = start_command("--seed 2")
-    expect becomes_true(1s, () => process.stdout().ends_with("(0 to 50)\n"))
-    expect not process.stdout().contains("Buridan bid")
-    process.type_text("15\n")
-    expect becomes_true(1s, () => process.stdout().ends_with("(E, F, L, M)\n"))
-    process.type_text("quit\n")
-    expect process.wait_for_exit(1s) == 0
-  })
-}
-
 test "a wrong option is refused" with scenarios {
   with_tool(() => {
     refused = run_command(each("--rival cruel", "--seed -1", "--seed x", "extra"))
     expect refused.exit_code == 2 and refused.stdout == ""
-  })
-}
-
-type Modest = Int where 0 <= it <= 25
-
-fn typed(bids: [Modest]) -> Text { bids.map(bid => lines_of("{bid} {any_step}")).join("") }
-
-test "the computer's bid doesn't depend on the player's" (
-  seed: u32,
-  skill: Skill,
-  earlier: [Modest; 2],
-  bid: Carrots,
-) with scenarios {
-  with_tool(() => {
-    arguments = "--seed {seed} --rival {skill.name}"
-    start = typed(earlier[..each(0..=2)])
-    with_nothing = bids_in(transcript(arguments, "{start}0\n"), :computer)
-    with_bid = bids_in(transcript(arguments, "{start}{bid}\n"), :computer)
-    expect with_bid == with_nothing or with_bid == with_nothing[..with_nothing.size - 1]
-  })
-}
-
-// Keeps its own books from the printed bids, as SPEC.md describes, and compares every printed
-// purse.
-test "a whole game's carrots add up" (seed: u32, skill: Skill, bids: [Modest; 20]) with scenarios {
-  with_tool(() => {
-    // The zeros stand in for bids that were refused.
-    input = typed(bids) + typed(List.filled(20, 0))
-    printed = transcript("--seed {seed} --rival {skill.name}", input)
-    var ours = 50, his = 50, turns = 0
-    for line in printed.lines() {
-      if line.starts_with("Carrots: ") { expect numbers_in(line) == [ours, his, 100 - ours - his] }
-      if not line.starts_with("You bid ") { continue }
-
-      [our_bid, his_bid] = numbers_in(line) else panic("two bids are shown")
-      expect our_bid <= ours and his_bid <= his
-      turns += 1
-      if our_bid > his_bid {
-        ours -= our_bid
-        his += our_bid
-      } else if his_bid > our_bid {
-        his -= his_bid
-        ours += his_bid
-      } else {
-        if ours > 0 { ours -= 1 }
-        if his > 0 { his -= 1 }
-      }
-    }
-
-    expect 1 <= turns <= 20 and chart_rows(printed).size == turns
-    expect printed.contains("You win!") == printed.contains("(HOME)")
-    expect printed.contains("Buridan wins.") == printed.contains("(RIVAL)")
-    if not (printed.contains("(HOME)") or printed.contains("(RIVAL)")) {
-      expect turns == 20 and printed.contains("It's a draw.")
-    }
-  })
-}
-
-test "matching every bid keeps the donkey still until nightfall" with scenarios {
-  with_tool(() => {
-    // The seed repeats the game, so each run reveals the next bid to match.
-    var input = ""
-    for turn in 0..20 {
-      input += "{bids_in(transcript("--seed 2", input + "0\n"), :computer)[turn]}\n"
-    }
-
-    printed = transcript("--seed 2", input)
-    expect printed.contains("You 30, Buridan 30, eaten 40.\n\nNight falls")
-    expect not printed.contains("leads the donkey to")
-  })
-}
-
-test "a whole game prints just what the referee expects" (seed: u32, skill: Skill, day: DayPlan)
-    with scenarios {
-  with_tool(() => { _ = refereed(seed, skill, :game(day.all_moves())) })
-}
-
-test "on every turn, the donkey takes the step that was typed" with scenarios {
-  with_tool(() => {
-    turn = each(1..=20)
-    moves = ties(turn - 1) + [Move { bid: :just_over, step: :exit(each(0, 3)) }]
-    expect refereed(2, :dozy, :game(moves)).contains("You pay him")
-  })
-}
-
-test "asides on every turn leave the game as it was" with scenarios {
-  with_tool(() => {
-    aside = each(Aside.all)
-    moves = ties(16, aside) + List.filled(4, Move { bid: :just_over, step: :exit(0), aside })
-    expect refereed(2, :dozy, :game(moves)).contains("Turn 20 of 20")
   })
 }
 
@@ -219,18 +61,6 @@ test "each skill plays its own game, and dozy is the default" with scenarios {
 
     script = script_for(2, :dozy, :game(ties(6)))
     expect transcript("--seed 2", script.input) == script.output
-  })
-}
-
-test "a player with an empty purse still ties, and still bids on the last turn" with scenarios {
-  with_tool(() => {
-    all_in = [Move { bid: :exactly(100) }]
-    expect refereed(2, :dozy, :game(ties(15) + all_in + ties(4)))
-      .contains("eats one of his carrots.")
-
-    printed = refereed(2, :dozy, :game(ties(18) + all_in + ties(1)))
-    expect printed.contains("(0 to 0)\nYou bid 0, and Buridan bid")
-    expect printed.contains("It's a draw.")
   })
 }
 
@@ -253,14 +83,6 @@ test "a careful player can win, and the last bid can then be a whole purse" with
     last_turn = bids_in(won, :computer).size
     lavish = refereed(3, :dozy, :game(careful[..last_turn - 1] + [Move { bid: :exactly(100) }]))
     expect lavish.contains("You win!") and lavish.ends_with("You never overpaid.\n")
-  })
-}
-
-test "quit and the end of input leave in the same way, at any prompt" with scenarios {
-  with_tool(() => {
-    moves = List.filled(3, Move { bid: :just_over, step: :exit(0), aside: :refused })
-    script = script_for(2, :dozy, :game(moves), max_lines: each(0..8))
-    expect transcript("--seed 2", script.input + each("", " Quit \n0\n")) == script.output
   })
 }
 
@@ -481,13 +303,6 @@ test "fair is refused just when the step is worth more than the player holds" wi
     reason = "This step is worth up to 18 carrots, which is more than you hold.\n"
     expect printed.count(reason) == if held < 18 { 1 } else { 0 }
     expect printed.replace(reason, "") == transcript("--seed 2", lines_of("{start} 18 0"))
-  })
-}
-
-test "the help ends by offering fair, at the start and when it's asked for" with scenarios {
-  with_tool(() => {
-    printed = transcript("--seed 2{each("", " --days 2")}", "help\n")
-    expect printed.count("or quit to leave.\nType fair to bid what the step is worth.\n\n") == 2
   })
 }
 
