@@ -7,9 +7,19 @@ import ./referee { script_for }
 // Installs the real main on a simulated machine, for the scene to run.
 pub fn with_tool(scene: fn()) { scenarios.run(main, autostart: false, scene) }
 
+test "--help names the options, and starts no game" with scenarios {
+  with_tool(() => {
+    usage = transcript("--help", "")
+    expect usage.starts_with("usage: ") and not usage.contains("Turn 1")
+    expect usage.contains(each("--rival", "--seed", "--days"))
+  })
+}
+
 test "a wrong option is refused" with scenarios {
   with_tool(() => {
-    refused = run_command(each("--rival cruel", "--seed -1", "--seed x", "extra"))
+    refused = run_command(
+      each("--rival cruel", "--rival SHREWD", "--seed -1", "--seed 4294967296", "--seed x", "extra")
+    )
     expect refused.exit_code == 2 and refused.stdout == ""
   })
 }

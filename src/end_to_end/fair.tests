@@ -1,6 +1,5 @@
 // Bidding with `fair`: what it bids, and where it's refused. prices.tests has the price itself.
 import server/scenarios
-import ../game { Carrots }
 import ../main { with_tool }
 import ../referee { Move, Plan, script_for }
 import ../rival { Skill }

@@ -1,6 +1,5 @@
 // A match: its days, its score, the question between days, and leaving it.
 import server/scenarios
-import ../game { Carrots, Turns }
 import ../main { with_tool }
 import ../referee { Move, script_for }
 import ../rival { Skill }
@@ -54,6 +53,18 @@ test "a match stops once its winner is certain, and goes on while it could be dr
 
     lost = refereed(2, :dozy, :days([day_won_at_nightfall(), day_to_rival(), day_to_rival()]))
     expect lost.ends_with("\nBuridan wins the match, 4 to 1.\n")
+  })
+}
+
+test "leading the donkey to RIVAL yourself scores 2 for Buridan" with scenarios {
+  with_tool(() => {
+    printed = transcript("--seed 12 --rival canny --days 1", lines_of("14 14 11 rival"))
+    expect printed.contains("\nThe donkey buries its nose in Buridan's hay. Buridan scores 2.\n")
+    expect printed.lines().last_items(3) == [
+      "  1          12      3  RIVAL    0        2         0",
+      "",
+      "Buridan wins the match, 2 to 0.",
+    ]
   })
 }
 

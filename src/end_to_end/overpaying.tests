@@ -16,6 +16,29 @@ test "the chart closes a game that was left, if any bids were opened" with scena
   })
 }
 
+test "a large bid scales every bar, and a small one still gets a mark" with scenarios {
+  with_tool(() => {
+    printed = transcript("--seed 53", lines_of("1 61 n 2"))
+    expect printed.contains("Buridan wins.") and printed.contains("Each mark is 3 carrots.")
+    expect chart_rows(printed) == [
+      "   1   I    50    52   14      1      9  .",
+      "   2   M    64    61   18     61     20  =======############## +41",
+      "   3   N     3    81    4      2      3  .",
+    ]
+    expect printed.ends_with("\nYou overpaid by 41 carrots, on turn 2 at M.\n")
+  })
+}
+
+test "of two turns that were overpaid equally, the earlier is named" with scenarios {
+  with_tool(() => {
+    printed = transcript("--seed 2", lines_of("20 e 22 h quit"))
+    expect printed.count("#### +4\n") == 2
+    expect printed.ends_with(
+      "\nYou overpaid by 8 carrots in all. The worst was 4, on turn 1 at I.\n"
+    )
+  })
+}
+
 test "paying away a purse that was enough to win is overpaying" with scenarios {
   with_tool(() => {
     answers = "18 E 15 H 15 17 H 17 20 16 H 14 21 14 hint 20 hint"

@@ -25,9 +25,17 @@ test "any kind of space around an answer is ignored" with scenarios {
   })
 }
 
+test "a bid may have a sign or a leading zero" with scenarios {
+  with_tool(() => {
+    expect transcript("--seed 2", each("+15\n", "015\n"))
+      .contains("You bid 15, and Buridan bid 14.")
+    expect transcript("--seed 2", "-0\n").contains("You bid 0, and Buridan bid 14.")
+  })
+}
+
 test "a bad bid is asked for again, and costs nothing" with scenarios {
   with_tool(() => {
-    bad = each("51", "-1", "1.5", "e", "1 2", "99999999999999999999999", "é")
+    bad = each("51", "-1", "1.5", "1_5", "0x0f", "e", "1 2", "99999999999999999999999", "é")
     printed = transcript("--seed 2", "{bad}\n\n15\n")
     expect printed.count("You hold 50 carrots. Bid a whole number from 0 to 50.") == 1
     expect printed.contains("You bid 15, and Buridan bid 14.")

@@ -5,7 +5,7 @@ import ../main { with_tool }
 import ../referee { Move }
 import ../rival { Skill }
 import ./driver { DayPlan, lines_of, refereed, ties, transcript }
-import ./screen { bids_in, chart_rows, numbers_in, text_after }
+import ./screen { bids_in, chart_rows, numbers_in, text_after, text_between }
 
 test "the higher bidder pays, and leads" with scenarios {
   with_tool(() => {
@@ -44,6 +44,16 @@ test "a player with an empty purse still ties, and still bids on the last turn" 
     printed = refereed(2, :dozy, :game(ties(18) + all_in + ties(1)))
     expect printed.contains("(0 to 0)\nYou bid 0, and Buridan bid")
     expect printed.contains("It's a draw.")
+  })
+}
+
+test "a tie with Buridan's empty purse only feeds the donkey from the player's" with scenarios {
+  with_tool(() => {
+    printed = transcript("--seed 22 --days 1", lines_of("12 12 8 f 2 0"))
+    expect text_between(printed, "== Turn 5 of", "\n== Turn")
+      .ends_with("\nThe donkey stands still, and eats one of your carrots.\n")
+    expect text_after(printed, "== Turn 6 of").contains("Carrots: You 99, Buridan 0, eaten 1.")
+    expect chart_rows(printed).last() == "   5   B   100    62    0      0      1  tie"
   })
 }
 
