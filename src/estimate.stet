@@ -19,7 +19,7 @@ type Shares = [[Share; spot_count]; game.turns_in_a_day + 1]
 
 pub type Estimate { pub readonly mode: Mode, player: Shares, computer: Shares }
 
-pub fn Estimate.new(paths: Web, mode: Mode = :single_game) -> Estimate {
+pub fn Estimate.new(paths: Web, mode: Mode) -> Estimate {
   Estimate {
     mode,
     player: work_backward(paths, mode, :player),
@@ -82,10 +82,10 @@ pub fn Estimate.surplus(self, state: Game, farmer: Farmer) -> Int {
   state.purses.of(farmer) * whole - share * state.held()
 }
 
-// What the next step is worth, rounded down. Late in the day, a step can matter more to one
-// farmer's chance of winning than to the other's. It's then worth the larger price to both, since
-// one has to stop the other.
-pub fn Estimate.worth(self, paths: Web, state: Game) -> Carrots {
+// Half of the gap, in carrots and rounded down. Late in the day, a step can matter more to one
+// farmer's chance of winning than to the other's. The wider gap then counts for both, since one has
+// to stop the other.
+pub fn Estimate.break_even_bid(self, paths: Web, state: Game) -> Carrots {
   require state.phase() == :bidding
 
   var widest_gap = 0
@@ -114,7 +114,7 @@ pub fn Estimate.fair_price(self, paths: Web, state: Game) -> Int {
   }
 
   is_at_stake = paths.exits(state.donkey).any(web.is_haystack)
-  worth = if is_at_stake { state.purses.player } else { @worth(paths, state) }
+  worth = if is_at_stake { state.purses.player } else { @break_even_bid(paths, state) }
   sure_bid = state.purses.computer + 1
   price = min(worth, sure_bid)
   if @surplus(state, :player) <= 0 { return price }

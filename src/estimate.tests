@@ -1,8 +1,10 @@
 import ./helpers { after_ties, bids, game_at, lead, road, spot_named, wander, web_of }
 import ./plain
 
+fn road_estimate() -> Estimate { Estimate.new(road(), :single_game) }
+
 fn needs_along_road(state: Game, farmer: Farmer) -> List<Int?> {
-  estimate = Estimate.new(road())
+  estimate = road_estimate()
   spots: List<Spot> = [7, 8, 9, 10, 11]
   spots.map(spot => estimate.purse_needed(state, farmer, spot))
 }
@@ -10,7 +12,7 @@ fn needs_along_road(state: Game, farmer: Farmer) -> List<Int?> {
 test "with all day, a road's junctions need just over a quarter, a half and three quarters" {
   expect needs_along_road(Game.new(), :player) == [0, 26, 51, 76, none]
   expect needs_along_road(Game.new(), :computer) == [none, 76, 51, 26, 0]
-  expect Estimate.new(road()).worth(road(), Game.new()) == 25
+  expect road_estimate().break_even_bid(road(), Game.new()) == 25
 }
 
 test "dusk raises what's needed, and puts far junctions out of reach" {
@@ -19,18 +21,18 @@ test "dusk raises what's needed, and puts far junctions out of reach" {
   expect needs_along_road(after_ties(20), :player) == [0, none, none, none, none]
 }
 
-test "on the last turn, a step is worth half of the carrots by a haystack, and nothing elsewhere" {
-  estimate = Estimate.new(road())
-  expect estimate.worth(road(), after_ties(19)) == 0
+test "on the last turn, half of the carrots breaks even by a haystack, and 0 does elsewhere" {
+  estimate = road_estimate()
+  expect estimate.break_even_bid(road(), after_ties(19)) == 0
 
   var state = after_ties(18)
   to: Spot = each(8, 10)
   lead(edit state, bids(1, 0), to)
-  expect estimate.worth(road(), state) == 32
+  expect estimate.break_even_bid(road(), state) == 32
 }
 
-test "a fair price is the step's worth, or by a haystack what makes sure of the step" {
-  estimate = Estimate.new(road())
+test "a fair price is the break-even bid, or by a haystack what makes sure of the step" {
+  estimate = road_estimate()
   expect estimate.fair_price(road(), Game.new()) == 25
 
   var richer = Game.new()
@@ -46,11 +48,11 @@ test "a fair price is never more than it takes to outbid the computer" {
   var state = Game.new()
   lead(edit state, bids(0, 40), 10)
   lead(edit state, bids(1, 0), 9)
-  expect Estimate.new(road()).fair_price(road(), state) == 12
+  expect road_estimate().fair_price(road(), state) == 12
 }
 
 test "both farmers need the same at the start, and neither has it" (seed: u32) {
-  estimate = Estimate.new(web_of(seed))
+  estimate = Estimate.new(web_of(seed), :single_game)
   needed = estimate.purse_needed(Game.new(), :player, web.center) else panic("out of reach")
   expect estimate.purse_needed(Game.new(), :computer, web.center) == needed
   expect needed > 50
@@ -81,7 +83,7 @@ fn range_of(last: Int) -> List<Int> { List.filled_by(last + 1, n => n) }
 
 test "the estimate lies between the exact answers for winning and for losing every tie" {
   paths = web_of(u32(each(0..6)))
-  estimate = Estimate.new(paths)
+  estimate = Estimate.new(paths, :single_game)
   generous = forced_wins(paths, game.turns_in_a_day, true)
   harsh = forced_wins(paths, game.turns_in_a_day, false)
   for spot in all_spots() {
@@ -122,7 +124,7 @@ test "needs and prices match a plain version's, all day long" (seed: u32) {
     }
 
     if now.turns_left > 0 {
-      expect estimate.worth(paths, state) == needs.worth(now)
+      expect estimate.break_even_bid(paths, state) == needs.break_even_bid(now)
       expect estimate.fair_price(paths, state) == needs.price(now)
     }
   }
@@ -195,7 +197,7 @@ fn needs_at(estimate: Estimate, state: Game, names: Str) -> List<Int?> {
 }
 
 test "a day of a match needs less than a single game, since nightfall can win it" {
-  (single, day) = (Estimate.new(web_of(2)), Estimate.new(web_of(2), :match_day))
+  (single, day) = (Estimate.new(web_of(2), :single_game), Estimate.new(web_of(2), :match_day))
   expect needs_at(single, Game.new(), "I E L F M") == [55, 38, 45, 67, 71]
   expect needs_at(day, Game.new(), "I E L F M") == [52, 35, 41, 63, 68]
   expect day.fair_price(web_of(2), Game.new()) == 16

@@ -95,7 +95,7 @@ pub fn Needs.purse(self, now: Position, farmer: Farmer, spot: Spot) -> Int? {
 }
 
 // Half of the gap between the best and the worst step, for the farmer to whom that's more.
-pub fn Needs.worth(self, now: Position) -> Int {
+pub fn Needs.break_even_bid(self, now: Position) -> Int {
   (our_best, our_worst) = extremes(@paths, now.donkey, @ours[now.turns_left - 1])
   (his_best, his_worst) = extremes(@paths, now.donkey, @his[now.turns_left - 1])
   gap = max(our_worst - our_best, his_worst - his_best)
@@ -104,7 +104,7 @@ pub fn Needs.worth(self, now: Position) -> Int {
 
 pub fn Needs.price(self, now: Position) -> Int {
   is_at_stake = @paths.leads(now.donkey, home) or @paths.leads(now.donkey, rival_haystack)
-  var price = min(if is_at_stake { now.ours } else { @worth(now) }, now.his + 1)
+  var price = min(if is_at_stake { now.ours } else { @break_even_bid(now) }, now.his + 1)
   if not @is_enough(now.ours, now, now.donkey) { return price }
 
   // It goes up to a bid that he can't match, if that leaves enough and a tie wouldn't.

@@ -19,7 +19,7 @@ fn drawn_bids(rival: Rival, state: Game) -> List<Carrots> {
   seen.keys().sorted()
 }
 
-test "it varies its bid around what the step is worth" {
+test "it varies its bid around the one that breaks even" {
   expect likely_bids(Game.new(), :shrewd) == [23, 24, 25, 26]
 }
 
@@ -128,7 +128,7 @@ test total_bid {
 }
 
 // The ways that a player might bid.
-type Style = fixed(Carrots) | above_worth(Int) | anything
+type Style = fixed(Carrots) | above_break_even(Int) | anything
 
 fn play_out(seed: u32, skill: Skill, style: Style) -> Ending {
   paths = web_of(seed)
@@ -143,7 +143,7 @@ fn play_out(seed: u32, skill: Skill, style: Style) -> Ending {
       :bidding => {
         wish = match style {
           :fixed(bid) => bid
-          :above_worth(extra) => rival.estimate.worth(paths, state) + extra
+          :above_break_even(extra) => rival.estimate.break_even_bid(paths, state) + extra
           :anything => rng.below(state.purses.player + 1)
         }
 
@@ -176,9 +176,9 @@ test "it punishes careless bidding" {
 }
 
 test "a careful player can beat each skill, and beats the better ones less often" {
-  dozy = count_endings(:dozy, :above_worth(-1), :won(:player))
-  canny = count_endings(:canny, :above_worth(-1), :won(:player))
-  shrewd = count_endings(:shrewd, :above_worth(-1), :won(:player))
+  dozy = count_endings(:dozy, :above_break_even(-1), :won(:player))
+  canny = count_endings(:canny, :above_break_even(-1), :won(:player))
+  shrewd = count_endings(:shrewd, :above_break_even(-1), :won(:player))
   expect dozy > canny > shrewd > 0
 }
 
