@@ -58,9 +58,12 @@ fn Estimate.shares(self, farmer: Farmer, turns_left: Turns) -> [Share; spot_coun
   if farmer == :player { @player[turns_left] } else { @computer[turns_left] }
 }
 
-// In a match, a share of 0 wins the day whoever leads, so even an empty purse is enough.
-fn Estimate.least_purse(self, share: Share, state: Game) -> Int {
-  if @mode == :match_day and share == 0 { 0 } else { share * state.held() / whole + 1 }
+// The smallest purse that would win from this spot with this many turns left. It can be more than
+// the carrots that are `held`.
+fn Estimate.least_purse(self, farmer: Farmer, spot: Spot, turns_left: Turns, held: Carrots) -> Int {
+  share = @shares(farmer, turns_left)[spot]
+  wins_whoever_leads = spot == farmer.haystack or (@mode == :match_day and share == 0)
+  if wins_whoever_leads { 0 } else { share * held / whole + 1 }
 }
 
 // The smallest purse that would win from this spot in the time that's left, or none if none would.
@@ -71,12 +74,17 @@ pub fn Estimate.purse_needed(self, state: Game, farmer: Farmer, spot: Spot) -> I
     == (spot == farmer.haystack
       or (@mode == :match_day and @shares(farmer, state.turns_left)[spot] == 0))
 
-  if spot == farmer.haystack { return 0 }
-  needed = @least_purse(@shares(farmer, state.turns_left)[spot], state)
+  needed = @least_purse(farmer, spot, state.turns_left, state.held())
   if needed <= state.held() { needed } else { none }
 }
 
-// How far a farmer's purse is above what they need, where a carrot counts as `whole`.
+// Whether a farmer holds the purse that's needed where the donkey stands.
+pub fn Estimate.holds_enough(self, state: Game, farmer: Farmer) -> Bool {
+  @purse_needed(state, farmer, state.donkey) is some(needed) and state.purses.of(farmer) >= needed
+}
+
+// How far a farmer's purse is above their share, where a carrot counts as `whole`. This ranks
+// positions, and can't stand in for `holds_enough`: an empty purse that needs 0 has no surplus.
 pub fn Estimate.surplus(self, state: Game, farmer: Farmer) -> Int {
   share = @shares(farmer, state.turns_left)[state.donkey]
   state.purses.of(farmer) * whole - share * state.held()
@@ -117,19 +125,20 @@ pub fn Estimate.fair_price(self, paths: Web, state: Game) -> Int {
   worth = if is_at_stake { state.purses.player } else { @break_even_bid(paths, state) }
   sure_bid = state.purses.computer + 1
   price = min(worth, sure_bid)
-  if @surplus(state, :player) <= 0 { return price }
+  if not @holds_enough(state, :player) { return price }
 
   spare = @spare_carrots(paths, state)
-  is_short_after_tie = @surplus(state.after_tie(), :player) <= 0
+  is_short_after_tie = not @holds_enough(state.after_tie(), :player)
   if is_short_after_tie and sure_bid <= spare { sure_bid } else { min(price, spare) }
 }
 
 // What a player who has enough to win can pay for their best step, and still have enough.
 fn Estimate.spare_carrots(self, paths: Web, state: Game) -> Carrots {
-  if paths.leads(state.donkey, Farmer.player.haystack) { return state.purses.player }
-  (best, _) = best_and_worst(paths, state.donkey, @shares(:player, state.turns_left - 1))
-    else panic("every junction has an exit")
-  state.purses.player - @least_purse(best, state)
+  needs = paths.exits(state.donkey).map(to => {
+    @least_purse(:player, to, state.turns_left - 1, state.held())
+  })
+
+  state.purses.player - (needs.min() else panic("every junction has an exit"))
 }
 
 // The player holds the purse that a hint shows for this spot.

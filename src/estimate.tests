@@ -117,9 +117,8 @@ test "needs and prices match a plain version's, all day long" (seed: u32) {
         expect estimate.purse_needed(state, farmer, spot) == needs.purse(now, farmer, spot)
       }
 
-      // The computer goes by the surplus, which has to agree with what a hint would say. An
-      // empty purse has no surplus, even in a match where it's enough.
       needed = needs.purse(now, farmer, state.donkey) else 101
+      expect estimate.holds_enough(state, farmer) == (state.purses.of(farmer) >= needed)
       expect (estimate.surplus(state, farmer) > 0) == (state.purses.of(farmer) >= max(needed, 1))
     }
 

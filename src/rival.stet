@@ -98,5 +98,5 @@ fn Rival.standing(self, state: Game, farmer: Farmer) -> Int {
     return surplus + bonus_for_sure_day * whole
   }
 
-  if surplus > 0 { surplus + bonus_for_enough * whole } else { surplus }
+  if @estimate.holds_enough(state, farmer) { surplus + bonus_for_enough * whole } else { surplus }
 }
