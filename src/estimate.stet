@@ -78,10 +78,8 @@ pub fn Estimate.purse_needed(self, state: Game, farmer: Farmer, spot: Spot) -> I
   if needed <= state.held() { needed } else { none }
 }
 
-// Whether a farmer holds the purse that's needed where the donkey stands.
-pub fn Estimate.holds_enough(self, state: Game, farmer: Farmer) -> Bool {
-  @purse_needed(state, farmer, state.donkey) is some(needed) and state.purses.of(farmer) >= needed
-}
+// `needed` is what `purse_needed` gives.
+pub fn holds_enough(purse: Int, needed: Int?) -> Bool { needed is some(least) and purse >= least }
 
 // How far a farmer's purse is above their share, where a carrot counts as `whole`. This ranks
 // positions, and can't stand in for `holds_enough`: an empty purse that needs 0 has no surplus.
@@ -107,10 +105,13 @@ pub fn Estimate.break_even_bid(self, paths: Web, state: Game) -> Carrots {
   widest_gap * state.held() / (2 * whole)
 }
 
-// The most that the player should pay for the next step. That's its worth, except that one more
-// than the computer holds is always enough, and that beside a haystack the whole game is at stake.
-// A player who has enough to win has no need to stop the computer, and should keep enough. If a tie
-// would leave them short, they should outbid its whole purse, so long as they can spare that much.
+// How the player's purse stands against what they need, which decides how a step is priced.
+type Footing =
+  | short         // They don't hold enough.
+  | enough        // They hold enough, and should keep enough.
+  | must_not_tie  // They hold enough, but a tie would leave them short, and the sure bid wouldn't.
+
+// The most that the player should pay for the next step. The screen calls it the step's worth.
 pub fn Estimate.fair_price(self, paths: Web, state: Game) -> Int {
   require state.phase() == :bidding
   claim 0 <= result <= state.purses.computer + 1
@@ -121,24 +122,50 @@ pub fn Estimate.fair_price(self, paths: Web, state: Game) -> Int {
     result == min(state.purses.computer + 1, state.purses.player)
   }
 
-  is_at_stake = paths.exits(state.donkey).any(web.is_haystack)
-  worth = if is_at_stake { state.purses.player } else { @break_even_bid(paths, state) }
-  sure_bid = state.purses.computer + 1
-  price = min(worth, sure_bid)
-  if not @holds_enough(state, :player) { return price }
-
-  spare = @spare_carrots(paths, state)
-  is_short_after_tie = not @holds_enough(state.after_tie(), :player)
-  if is_short_after_tie and sure_bid <= spare { sure_bid } else { min(price, spare) }
+  match @footing(paths, state) {
+    :short => @full_price(paths, state)
+    :enough => min(@full_price(paths, state), @spare_carrots(paths, state))
+    :must_not_tie => sure_bid(state)
+  }
 }
 
-// What a player who has enough to win can pay for their best step, and still have enough.
-fn Estimate.spare_carrots(self, paths: Web, state: Game) -> Carrots {
-  needs = paths.exits(state.donkey).map(to => {
-    @least_purse(:player, to, state.turns_left - 1, state.held())
-  })
+fn Estimate.footing(self, paths: Web, state: Game) -> Footing {
+  require state.phase() == :bidding
 
-  state.purses.player - (needs.min() else panic("every junction has an exit"))
+  needed = @purse_needed(state, :player, state.donkey)
+  if not holds_enough(state.purses.player, needed) { return :short }
+
+  tied = state.after_tie()
+  needed_after_tie = @purse_needed(tied, :player, tied.donkey)
+  if holds_enough(tied.purses.player, needed_after_tie) { return :enough }
+
+  left_after_sure_bid = state.purses.player - sure_bid(state)
+  can_outbid = holds_enough(left_after_sure_bid, @need_at_best_exit(paths, state))
+  if can_outbid { :must_not_tie } else { :enough }
+}
+
+// The price if nothing has to be kept back. Beside a haystack, the whole game is at stake.
+fn Estimate.full_price(self, paths: Web, state: Game) -> Int {
+  require state.phase() == :bidding
+
+  is_at_stake = paths.exits(state.donkey).any(web.is_haystack)
+  limit = if is_at_stake { state.purses.player } else { @break_even_bid(paths, state) }
+  min(limit, sure_bid(state))
+}
+
+// The least bid of the player's that the computer can't match.
+fn sure_bid(state: Game) -> Int { state.purses.computer + 1 }
+
+// What a player who holds enough can pay for their best step, and still hold enough.
+fn Estimate.spare_carrots(self, paths: Web, state: Game) -> Carrots {
+  needed = @need_at_best_exit(paths, state) else panic("every junction has an exit")
+  state.purses.player - needed
+}
+
+// The least that the player would need after the next step, or none if there's no step to take.
+fn Estimate.need_at_best_exit(self, paths: Web, state: Game) -> Int? {
+  exits = paths.exits(state.donkey)
+  exits.map(to => @least_purse(:player, to, state.turns_left - 1, state.held())).min()
 }
 
 // The player holds the purse that a hint shows for this spot.

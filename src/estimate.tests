@@ -118,8 +118,10 @@ test "needs and prices match a plain version's, all day long" (seed: u32) {
       }
 
       needed = needs.purse(now, farmer, state.donkey) else 101
-      expect estimate.holds_enough(state, farmer) == (state.purses.of(farmer) >= needed)
-      expect (estimate.surplus(state, farmer) > 0) == (state.purses.of(farmer) >= max(needed, 1))
+      purse = state.purses.of(farmer)
+      expect holds_enough(purse, estimate.purse_needed(state, farmer, state.donkey))
+        == (purse >= needed)
+      expect (estimate.surplus(state, farmer) > 0) == (purse >= max(needed, 1))
     }
 
     if now.turns_left > 0 {

@@ -1,6 +1,6 @@
 // The computer's play. It's only ever shown the game, which doesn't hold a bid until both are open.
 import random
-import ./estimate { Estimate, whole }
+import ./estimate { Estimate, holds_enough, whole }
 import ./game { Amounts, Carrots, Farmer, Game }
 import ./web { Spot, Web }
 
@@ -94,9 +94,12 @@ fn Rival.outlook(self, state: Game, farmer: Farmer) -> Int {
 fn Rival.standing(self, state: Game, farmer: Farmer) -> Int {
   surplus = @estimate.surplus(state, farmer)
   if state.donkey == farmer.haystack { return surplus + bonus_for_haystack * whole }
-  if @estimate.purse_needed(state, farmer, state.donkey) == 0 {
-    return surplus + bonus_for_sure_day * whole
-  }
 
-  if @estimate.holds_enough(state, farmer) { surplus + bonus_for_enough * whole } else { surplus }
+  needed = @estimate.purse_needed(state, farmer, state.donkey)
+  if needed == 0 { return surplus + bonus_for_sure_day * whole }
+  if holds_enough(state.purses.of(farmer), needed) {
+    surplus + bonus_for_enough * whole
+  } else {
+    surplus
+  }
 }
