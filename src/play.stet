@@ -17,6 +17,7 @@ type Quit {}
 
 // A single game, or one day of a match.
 type Session {
+  mode: Mode,
   paths: Web,
   estimate: Estimate,
   rival: Rival,
@@ -30,6 +31,9 @@ type Session {
 
   // The computer judges its steps on the web that's being played.
   claim identical(@rival.paths, @paths)
+
+  // Hints and prices are for the kind of game that's being played.
+  claim @estimate.mode == @mode
 
 pub fn run(seed: u32, skill: Skill, days: scoreboard.Length?) {
   // Every bid of the computer's is made with the skill that was asked for.
@@ -147,6 +151,7 @@ fn Session.new(seed: u32, skill: Skill, mode: Mode, take input: io.Reader) -> Se
   paths = web.generate(edit rng)
   needs = Estimate.new(paths, mode)
   Session {
+    mode,
     paths,
     estimate: needs,
     rival: Rival.new(paths, needs, skill),
@@ -232,7 +237,7 @@ fn Session.hold_auction(edit self) {
 
   sealed = @rival.choose_bid(@state, edit @rng)
   Console.print(words.turn_heading(@state))
-  Console.print(words.scene(@paths, @state, @estimate.mode))
+  Console.print(words.scene(@paths, @state, @mode))
   bid = @ask_bid()
   @open_bids(Amounts { player: bid, computer: sealed })
 }
@@ -241,12 +246,12 @@ fn Session.hold_auction(edit self) {
 // random numbers that chose it.
 spec fn is_public(session: Session, text: Str) -> Bool {
   text == words.turn_heading(session.state)
-    or text == words.scene(session.paths, session.state, session.estimate.mode)
+    or text == words.scene(session.paths, session.state, session.mode)
     or text == words.bid_prompt(session.state)
-    or text == words.price_out_of_reach(session.paths, session.estimate, session.state)
+    or text == words.price_out_of_reach(session.estimate.fair_price(session.paths, session.state))
     or text == words.bad_bid(session.state)
     or text == words.hint(session.paths, session.estimate, session.state)
-    or text == words.help_again(session.estimate.mode)
+    or text == words.help_again(session.mode)
 }
 
 fn Session.open_bids(edit self, bids: Amounts) {
@@ -349,12 +354,12 @@ fn Session.ask_bid(edit self) -> Carrots {
 
   loop {
     answer = @ask(words.bid_prompt(@state))
-
-    // A step can be worth more than the player holds, so `fair` is checked like any other bid.
-    offer = if answer == "fair" { @estimate.fair_price(@paths, @state) } else { answer.to_int() }
-    if offer is some(bid) and @state.can_afford(:player, bid) { return bid }
     if answer == "fair" {
-      Console.print(words.price_out_of_reach(@paths, @estimate, @state))
+      price = @estimate.fair_price(@paths, @state)
+      if @state.can_afford(:player, price) { return price }
+      Console.print(words.price_out_of_reach(price))
+    } else if answer.to_int() is some(bid) and @state.can_afford(:player, bid) {
+      return bid
     }
 
     Console.print(words.bad_bid(@state))
@@ -381,7 +386,7 @@ fn Session.ask(edit self, prompt: Str) -> Text {
     answer = read_answer(edit @input, prompt)
     match answer {
       "hint" => Console.print(words.hint(@paths, @estimate, @state))
-      "help" | "?" => Console.print(words.help_again(@estimate.mode))
+      "help" | "?" => Console.print(words.help_again(@mode))
       "" => {}
       else => return answer
     }
@@ -395,7 +400,7 @@ fn Session.wait_for_day(edit self, day: Int) {
   loop {
     match read_answer(edit @input, words.next_day_prompt(day)) {
       "next" => return
-      "help" | "?" => Console.print(words.help_again(@estimate.mode))
+      "help" | "?" => Console.print(words.help_again(@mode))
       else => {}
     }
   }
@@ -410,8 +415,8 @@ fn read_answer(edit input: io.Reader, prompt: Str) -> Text {
 }
 
 fn Session.announce(self, ending: Ending) {
-  Console.print(words.scene(@paths, @state, @estimate.mode))
-  said = match @estimate.mode {
+  Console.print(words.scene(@paths, @state, @mode))
+  said = match @mode {
     :single_game => words.ending(ending)
     :match_day => words.day_ending(scoring.outcome_at(@paths, @state.donkey))
   }

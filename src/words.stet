@@ -102,8 +102,7 @@ pub fn bad_bid(state: Game) -> Text {
   "You hold {carrots(state.purses.player)}. Bid a whole number from 0 to {state.purses.player}."
 }
 
-pub fn price_out_of_reach(paths: Web, estimate: Estimate, state: Game) -> Text {
-  price = estimate.fair_price(paths, state)
+pub fn price_out_of_reach(price: Int) -> Text {
   "This step is worth up to {carrots(price)}, which is more than you hold."
 }
 
