@@ -1,7 +1,7 @@
 // Plays a game or a match with the person at the terminal.
 import io
 import random
-import unicode
+import ./answers { Quit }
 import ./chart
 import ./estimate { Estimate }
 import ./game { Amounts, Carrots, Ending, Game }
@@ -11,9 +11,6 @@ import ./scoreboard { Scoreboard }
 import ./scoring { Mode }
 import ./web { Spot, Web }
 import ./words
-
-// The player typed quit, or their input ended.
-type Quit {}
 
 // A single game, or one day of a match.
 type Session {
@@ -60,8 +57,13 @@ pub fn run(seed: u32, skill: Skill, days: scoreboard.Length?) {
 
   // The player is only heard within an auction or a step, or once a day is over, so no bid can be
   // taken early.
-  claim never uses Stdin except [Session.ask, Session.wait_for_day, io.stdin]
-  claim never uses Session.ask except [Session.hold_auction, Session.take_players_step]
+  claim never uses Stdin except [answers.ask, io.stdin]
+  claim never uses wait_for_day except [play_days]
+  claim never uses answers.ask except [
+    Session.hold_auction,
+    Session.take_players_step,
+    wait_for_day,
+  ]
 
   // The claim that keeps a sealed bid secret only watches `Console.print`.
   claim never uses Stdout except [Console.print]
@@ -97,7 +99,7 @@ fn play_days(edit board: Scoreboard, skill: Skill) {
   require not board.is_over()
 
   // The match is over unless the player left, and no day begins once it's over.
-  claim if succeeds { board.is_over() != read_answer failed Quit(_) }
+  claim if succeeds { board.is_over() != answers.read_answer failed Quit(_) }
   claim before Session.play_day {
     not Session.play_day called
       or (last Scoreboard.record(scored) returned _ and not scored.is_over())
@@ -122,10 +124,15 @@ fn play_days(edit board: Scoreboard, skill: Skill) {
       and overpaid == chart.total_overpaid(played.turns, true)
   }
 
+  // The player is only asked to go on once a day is over.
+  claim before wait_for_day {
+    last Session.play_day(played) returned _ and played.state.phase() is :over(_)
+  }
+
   // Each day hands the reader on, since it may hold lines that were typed ahead.
   var input = io.stdin()
   loop {
-    invariant not board.is_over() and read_answer never failed
+    invariant not board.is_over() and answers.read_answer never failed
     invariant Session.play_day.calls.size == Scoreboard.record.calls.size
     invariant not Session.play_day called
       or (last Scoreboard.record(scored) returned _ and identical(scored, board))
@@ -139,8 +146,16 @@ fn play_days(edit board: Scoreboard, skill: Skill) {
     Console.print(words.score(board))
     if board.is_over() { return }
 
-    session.wait_for_day(board.next_day()) catch Quit(_) { return say_farewell() }
     input = take session.input
+    wait_for_day(edit input, board.next_day()) catch Quit(_) { return say_farewell() }
+  }
+}
+
+fn wait_for_day(edit input: io.Reader, number: Int) {
+  claim succeeds == last answers.read_answer returned "next"
+
+  loop {
+    if answers.ask(edit input, :match_day, words.next_day_prompt(number)) == "next" { return }
   }
 }
 
@@ -174,8 +189,8 @@ fn Session.play_and_chart(edit self) {
 fn Session.play_day(edit self) {
   // Unless the player leaves, the game is played to its end, and that ending is the one announced.
   claim succeeds == (@state.phase() is :over(_))
-  claim succeeds == read_answer never failed
-  claim (fails Quit(_)) == read_answer failed Quit(_)
+  claim succeeds == answers.read_answer never failed
+  claim (fails Quit(_)) == answers.read_answer failed Quit(_)
   claim if succeeds {
     any Session.announce(_, ending) returned _ { @state.phase() == :over(ending) }
   }
@@ -210,8 +225,8 @@ fn Session.hold_auction(edit self) {
   require @state.phase() == :bidding
 
   // The computer chooses before anything is read from the player, and is held to that choice.
-  claim before Rival.choose_bid { not Stdin.read called and not Session.ask called }
-  claim before Session.ask { Rival.choose_bid returned _ }
+  claim before Rival.choose_bid { not Stdin.read called and not answers.ask called }
+  claim before answers.ask { Rival.choose_bid returned _ }
   claim before Session.open_bids(_, bids) { last Rival.choose_bid returned bids.computer }
   claim before Session.open_bids(_, bids) { last Session.ask_bid returned bids.player }
 
@@ -231,7 +246,7 @@ fn Session.hold_auction(edit self) {
   claim if succeeds { @state.turns_left == old @state.turns_left - 1 }
 
   // A turn that's bid with `fair` is recorded with the same figure under Yours and Worth.
-  claim if succeeds and last Session.ask returned "fair" {
+  claim if succeeds and last answers.ask returned "fair" {
     @turns.last() is some(turn) and turn.bids.player == turn.price
   }
 
@@ -286,7 +301,7 @@ fn Session.take_players_step(edit self) {
   // The donkey goes to the spot that the player named, and nowhere else.
   claim Game.step never failed
   claim if succeeds {
-    last Session.ask returned answer and names(answer, @state.donkey)
+    last answers.ask returned answer and names(answer, @state.donkey)
   }
 
   claim if succeeds { (old @paths).leads(old @state.donkey, @state.donkey) }
@@ -343,26 +358,30 @@ fn Session.ask_bid(edit self) -> Carrots {
 
   // The bid is the number that was meant, and only one that the player can't afford is refused.
   claim if succeeds {
-    last Session.ask returned answer and (old self).number_meant(answer) == result
+    last answers.ask returned answer and (old self).number_meant(answer) == result
   }
 
-  claim before Session.ask {
-    every Session.ask returned answer {
+  claim before answers.ask {
+    every answers.ask returned answer {
       not ((old self).number_meant(answer) is some(bid) and 0 <= bid <= old @state.purses.player)
     }
   }
 
   loop {
-    answer = @ask(words.bid_prompt(@state))
-    if answer == "fair" {
-      price = @estimate.fair_price(@paths, @state)
-      if @state.can_afford(:player, price) { return price }
-      Console.print(words.price_out_of_reach(price))
-    } else if answer.to_int() is some(bid) and @state.can_afford(:player, bid) {
-      return bid
+    answer = answers.ask(edit @input, @mode, words.bid_prompt(@state))
+    match answer {
+      "hint" => Console.print(words.hint(@paths, @estimate, @state))
+      "fair" => {
+        price = @estimate.fair_price(@paths, @state)
+        if @state.can_afford(:player, price) { return price }
+        Console.print(words.price_out_of_reach(price))
+        Console.print(words.bad_bid(@state))
+      }
+      else => {
+        if answer.to_int() is some(bid) and @state.can_afford(:player, bid) { return bid }
+        Console.print(words.bad_bid(@state))
+      }
     }
-
-    Console.print(words.bad_bid(@state))
   }
 }
 
@@ -371,47 +390,15 @@ fn Session.ask_step(edit self) -> Spot {
 
   exits = @paths.exits(@state.donkey)
   loop {
-    answer = @ask(words.step_prompt(exits))
+    answer = answers.ask(edit @input, @mode, words.step_prompt(exits))
+    if answer == "hint" {
+      Console.print(words.hint(@paths, @estimate, @state))
+      continue
+    }
+
     if exits.first_where(to => answer.equals_no_case_ascii(map.name(to))) is some(to) { return to }
     Console.print(words.bad_step(@state.donkey))
   }
-}
-
-// Returns the first line that's neither blank nor a command.
-fn Session.ask(edit self, prompt: Str) -> Text {
-  // Hints, help and blank lines are free.
-  claim @is_unchanged_from(old self)
-
-  loop {
-    answer = read_answer(edit @input, prompt)
-    match answer {
-      "hint" => Console.print(words.hint(@paths, @estimate, @state))
-      "help" | "?" => Console.print(words.help_again(@mode))
-      "" => {}
-      else => return answer
-    }
-  }
-}
-
-fn Session.wait_for_day(edit self, day: Int) {
-  proved require @state.phase() is :over(_)
-  claim succeeds == last read_answer returned "next"
-
-  loop {
-    match read_answer(edit @input, words.next_day_prompt(day)) {
-      "next" => return
-      "help" | "?" => Console.print(words.help_again(@mode))
-      else => {}
-    }
-  }
-}
-
-fn read_answer(edit input: io.Reader, prompt: Str) -> Text {
-  Console.print(prompt)
-  line = input.read_line() else fail Quit {}
-  answer = unicode.trim(line.utf8_lossy()).lower_ascii()
-  if answer == "quit" { fail Quit {} }
-  answer
 }
 
 fn Session.announce(self, ending: Ending) {
