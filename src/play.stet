@@ -1,36 +1,14 @@
-// Plays a game or a match with the person at the terminal.
+// Starts a single game or a match, and holds the claims about a whole run.
 import io
-import random
-import ./answers { Quit }
+import ./answers
 import ./chart
+import ./day { Session }
 import ./estimate { Estimate }
-import ./game { Amounts, Carrots, Ending, Game }
-import ./map
+import ./game { Game }
+import ./matches
 import ./rival { Rival, Skill }
 import ./scoreboard { Scoreboard }
-import ./scoring { Mode }
-import ./web { Spot, Web }
 import ./words
-
-// A single game, or one day of a match.
-type Session {
-  mode: Mode,
-  paths: Web,
-  estimate: Estimate,
-  rival: Rival,
-  rng: random.Rng,
-  input: io.Reader,
-  state: Game,
-  turns: List<chart.Turn> = [],
-}
-  // The chart has a row for each turn that was played.
-  claim @turns.size + @state.turns_left == game.turns_in_a_day
-
-  // The computer judges its steps on the web that's being played.
-  claim identical(@rival.paths, @paths)
-
-  // Hints and prices are for the kind of game that's being played.
-  claim @estimate.mode == @mode
 
 pub fn run(seed: u32, skill: Skill, days: scoreboard.Length?) {
   // Every bid of the computer's is made with the skill that was asked for.
@@ -42,7 +20,7 @@ pub fn run(seed: u32, skill: Skill, days: scoreboard.Length?) {
 
   // Nothing gets around the claims about what the chart and the scoreboard are told.
   claim never uses chart.draw except [Session.play_and_chart]
-  claim never uses Scoreboard.record except [play_days]
+  claim never uses Scoreboard.record except [matches.play_days]
 
   // Nothing gets around the claims of an auction or a step. The computer only tries moves on
   // copies.
@@ -58,11 +36,11 @@ pub fn run(seed: u32, skill: Skill, days: scoreboard.Length?) {
   // The player is only heard within an auction or a step, or once a day is over, so no bid can be
   // taken early.
   claim never uses Stdin except [answers.ask, io.stdin]
-  claim never uses wait_for_day except [play_days]
+  claim never uses matches.wait_for_day except [matches.play_days]
   claim never uses answers.ask except [
     Session.hold_auction,
     Session.take_players_step,
-    wait_for_day,
+    matches.wait_for_day,
   ]
 
   // The claim that keeps a sealed bid secret only watches `Console.print`.
@@ -70,343 +48,15 @@ pub fn run(seed: u32, skill: Skill, days: scoreboard.Length?) {
   claim never uses Log
 
   Console.print(words.title(seed, skill))
-  if days is some(length) { play_match(seed, skill, length) } else { play_single_game(seed, skill) }
+  if days is some(length) {
+    matches.play_match(seed, skill, length)
+  } else {
+    play_single_game(seed, skill)
+  }
 }
 
 fn play_single_game(seed: u32, skill: Skill) {
   Console.print(words.help(:single_game))
   var session = Session.new(seed, skill, :single_game, io.stdin())
   session.play_and_chart()
-}
-
-fn play_match(seed: u32, skill: Skill, length: scoreboard.Length) {
-  // The last line goes by the days that were played.
-  claim if succeeds {
-    last play_days(played, _) returned _
-      and last Console.print(text) returned _
-      and text == words.match_result(played)
-  }
-
-  Console.print(words.help(:match_day))
-  var board = Scoreboard.new(seed, length)
-  play_days(edit board, skill)
-  if not board.days.is_empty() { Console.print(words.match_table(board.days)) }
-  Console.print(words.match_result(board))
-}
-
-// Plays until the match is over, or the player leaves.
-fn play_days(edit board: Scoreboard, skill: Skill) {
-  require not board.is_over()
-
-  // The match is over unless the player left, and no day begins once it's over.
-  claim if succeeds { board.is_over() != answers.read_answer failed Quit(_) }
-  claim before Session.play_day {
-    not Session.play_day called
-      or (last Scoreboard.record(scored) returned _ and not scored.is_over())
-  }
-
-  // Each day is a new game, on the next number.
-  claim before Session.play_day(session) { session.state == Game.new() }
-  claim before Session.new(seed, _, _, _) {
-    seed == ((old board).next_seed() + Session.play_day.calls.size) % 4_294_967_296
-  }
-
-  // Each finished day scores once, just as it ended. One that's cut short doesn't score.
-  claim board.days.size
-    == old board.days.size
-      + Session.play_day.calls.size
-      - if Session.play_day failed { 1 } else { 0 }
-  claim before Scoreboard.record(_, paths, state, overpaid) {
-    Session.play_day.calls.size == Scoreboard.record.calls.size + 1
-      and last Session.play_day(played) returned _
-      and identical(paths, played.paths)
-      and state == played.state
-      and overpaid == chart.total_overpaid(played.turns, true)
-  }
-
-  // The player is only asked to go on once a day is over.
-  claim before wait_for_day {
-    last Session.play_day(played) returned _ and played.state.phase() is :over(_)
-  }
-
-  // Each day hands the reader on, since it may hold lines that were typed ahead.
-  var input = io.stdin()
-  loop {
-    invariant not board.is_over() and answers.read_answer never failed
-    invariant Session.play_day.calls.size == Scoreboard.record.calls.size
-    invariant not Session.play_day called
-      or (last Scoreboard.record(scored) returned _ and identical(scored, board))
-
-    Console.print(words.day_heading(board))
-    var session = Session.new(board.next_seed(), skill, :match_day, input)
-    session.play_and_chart()
-    if session.state.phase() is not :over(_) { return }
-
-    board.record(session.paths, session.state, chart.total_overpaid(session.turns, true))
-    Console.print(words.score(board))
-    if board.is_over() { return }
-
-    input = take session.input
-    wait_for_day(edit input, board.next_day()) catch Quit(_) { return say_farewell() }
-  }
-}
-
-fn wait_for_day(edit input: io.Reader, number: Int) {
-  claim succeeds == last answers.read_answer returned "next"
-
-  loop {
-    if answers.ask(edit input, :match_day, words.next_day_prompt(number)) == "next" { return }
-  }
-}
-
-fn say_farewell() { Console.print("\n{words.farewell}") }
-
-fn Session.new(seed: u32, skill: Skill, mode: Mode, take input: io.Reader) -> Session {
-  var rng = random.new(seed)
-  paths = web.generate(edit rng)
-  needs = Estimate.new(paths, mode)
-  Session {
-    mode,
-    paths,
-    estimate: needs,
-    rival: Rival.new(paths, needs, skill),
-    rng,
-    input,
-    state: Game.new(),
-  }
-}
-
-fn Session.play_and_chart(edit self) {
-  // The chart is told that the game is over just when it was played to its end.
-  claim before chart.draw(_, is_over) { is_over == Session.play_day returned _ }
-
-  @play_day() catch Quit(_) { say_farewell() }
-  if not @turns.is_empty() {
-    Console.print("\n{chart.draw(@turns, @state.phase() is :over(_))}")
-  }
-}
-
-fn Session.play_day(edit self) {
-  // Unless the player leaves, the game is played to its end, and that ending is the one announced.
-  claim succeeds == (@state.phase() is :over(_))
-  claim succeeds == answers.read_answer never failed
-  claim (fails Quit(_)) == answers.read_answer failed Quit(_)
-  claim if succeeds {
-    any Session.announce(_, ending) returned _ { @state.phase() == :over(ending) }
-  }
-
-  // Nightfall ends any stalemate.
-  claim Session.hold_auction.calls.size <= old @state.turns_left
-
-  // Input that was typed ahead can't steer the computer between auctions. Nothing changes the
-  // computer itself, and only its own bids move the random numbers on.
-  claim before Rival.choose_bid(chooser, _, _) { identical(chooser, old @rival) }
-  claim before Rival.choose_bid(_, _, rng) {
-    if Rival.choose_bid called {
-      last Rival.choose_bid(_, _, earlier) returned _ and identical(rng, earlier)
-    } else {
-      identical(rng, old @rng)
-    }
-  }
-
-  loop {
-    invariant Session.hold_auction.calls.size + @state.turns_left == old @state.turns_left
-
-    match @state.phase() {
-      :bidding => @hold_auction()
-      :stepping(:player) => @take_players_step()
-      :stepping(:computer) => @take_computers_step()
-      :over(ending) => return @announce(ending)
-    }
-  }
-}
-
-fn Session.hold_auction(edit self) {
-  require @state.phase() == :bidding
-
-  // The computer chooses before anything is read from the player, and is held to that choice.
-  claim before Rival.choose_bid { not Stdin.read called and not answers.ask called }
-  claim before answers.ask { Rival.choose_bid returned _ }
-  claim before Session.open_bids(_, bids) { last Rival.choose_bid returned bids.computer }
-  claim before Session.open_bids(_, bids) { last Session.ask_bid returned bids.player }
-
-  // It chooses once, from the game as it stands. Nothing else draws a random number.
-  claim Rival.choose_bid.calls.size == 1
-  claim before Rival.choose_bid(chooser, state, rng) {
-    identical(chooser, old @rival) and state == old @state and identical(rng, old @rng)
-  }
-
-  claim any Rival.choose_bid(_, _, rng) returned _ { identical(@rng, rng) }
-
-  // Its bid stays secret until the player has made theirs.
-  claim before Console.print(text) { Session.ask_bid returned _ or is_public(old self, text) }
-
-  // Both bids are always affordable, so each auction that the player answers uses up a turn.
-  claim Game.settle never failed
-  claim if succeeds { @state.turns_left == old @state.turns_left - 1 }
-
-  // A turn that's bid with `fair` is recorded with the same figure under Yours and Worth.
-  claim if succeeds and last answers.ask returned "fair" {
-    @turns.last() is some(turn) and turn.bids.player == turn.price
-  }
-
-  sealed = @rival.choose_bid(@state, edit @rng)
-  Console.print(words.turn_heading(@state))
-  Console.print(words.scene(@paths, @state, @mode))
-  bid = @ask_bid()
-  @open_bids(Amounts { player: bid, computer: sealed })
-}
-
-// What may be printed while a bid is sealed. None of it is worked out from that bid, or from the
-// random numbers that chose it.
-spec fn is_public(session: Session, text: Str) -> Bool {
-  text == words.turn_heading(session.state)
-    or text == words.scene(session.paths, session.state, session.mode)
-    or text == words.bid_prompt(session.state)
-    or text == words.price_out_of_reach(session.estimate.fair_price(session.paths, session.state))
-    or text == words.bad_bid(session.state)
-    or text == words.hint(session.paths, session.estimate, session.state)
-    or text == words.help_again(session.mode)
-}
-
-fn Session.open_bids(edit self, bids: Amounts) {
-  claim before Game.settle(_, settled) { settled == bids }
-
-  // The chart gets the player's own figures, as they were before the bids were opened.
-  spec asked = old @state
-  claim @turns.size == old @turns.size + 1 and @turns[..old @turns.size] == old @turns
-  claim @turns.last() is some(turn)
-    and turn.donkey == asked.donkey
-    and turn.held == asked.purses.player
-    and turn.needed == @estimate.purse_needed(asked, :player, asked.donkey)
-    and turn.price == @estimate.fair_price(@paths, asked)
-    and turn.bids == bids
-
-  before = @state
-  @turns.push(chart.Turn {
-    donkey: before.donkey,
-    held: before.purses.player,
-    needed: @estimate.purse_needed(before, :player, before.donkey),
-    price: @estimate.fair_price(@paths, before),
-    bids,
-  })
-
-  @state.settle(bids) catch _ { panic("both bids are affordable") }
-  Console.print(words.opened_bids(bids, before, @state))
-}
-
-fn Session.take_players_step(edit self) {
-  require @state.phase() == :stepping(:player)
-
-  // The donkey goes to the spot that the player named, and nowhere else.
-  claim Game.step never failed
-  claim if succeeds {
-    last answers.ask returned answer and names(answer, @state.donkey)
-  }
-
-  claim if succeeds { (old @paths).leads(old @state.donkey, @state.donkey) }
-  claim if fails { @state == old @state }
-  claim identical(@rng, old @rng)
-
-  to = @ask_step()
-  @state.step(@paths, :player, to) catch _ { panic("the player chose among the exits") }
-}
-
-fn Session.take_computers_step(edit self) {
-  require @state.phase() == :stepping(:computer)
-
-  // The donkey follows a path of this web, and the player is told where it went.
-  claim (old @paths).leads(old @state.donkey, @state.donkey) and @state.leader is none
-  claim last Console.print(text) returned _ and text == words.computer_step(@state.donkey)
-  claim identical(@rng, old @rng)
-
-  // It never takes a gift while it has an exit that's neither a gift nor HOME.
-  spec paid = old @state
-  claim if paid.is_gift(@paths, :computer, @state.donkey) {
-    every exit: Spot {
-      if @paths.leads(paid.donkey, exit) {
-        exit == web.left_haystack or paid.is_gift(@paths, :computer, exit)
-      }
-    }
-  }
-
-  to = @rival.choose_step(@state)
-  @state.step(@paths, :computer, to) catch _ { panic("the computer chose among the exits") }
-  Console.print(words.computer_step(to))
-}
-
-spec fn names(answer: Str, spot: Spot) -> Bool { answer.equals_no_case_ascii(map.name(spot)) }
-
-// Only the input has moved on. That covers the random numbers, which decide the computer's bids.
-spec fn Session.is_unchanged_from(self, earlier: Session) -> Bool {
-  @state == earlier.state
-    and identical(@rng, earlier.rng)
-    and identical(@turns, earlier.turns)
-    and identical(@rival, earlier.rival)
-    and identical(@paths, earlier.paths)
-    and identical(@estimate, earlier.estimate)
-}
-
-// The number that an answer stands for, by NOTES.md.
-spec fn Session.number_meant(self, answer: Str) -> Int? {
-  if answer == "fair" { @estimate.fair_price(@paths, @state) } else { answer.to_int() }
-}
-
-fn Session.ask_bid(edit self) -> Carrots {
-  require @state.phase() == :bidding
-  claim @is_unchanged_from(old self)
-
-  // The bid is the number that was meant, and only one that the player can't afford is refused.
-  claim if succeeds {
-    last answers.ask returned answer and (old self).number_meant(answer) == result
-  }
-
-  claim before answers.ask {
-    every answers.ask returned answer {
-      not ((old self).number_meant(answer) is some(bid) and 0 <= bid <= old @state.purses.player)
-    }
-  }
-
-  loop {
-    answer = answers.ask(edit @input, @mode, words.bid_prompt(@state))
-    match answer {
-      "hint" => Console.print(words.hint(@paths, @estimate, @state))
-      "fair" => {
-        price = @estimate.fair_price(@paths, @state)
-        if @state.can_afford(:player, price) { return price }
-        Console.print(words.price_out_of_reach(price))
-        Console.print(words.bad_bid(@state))
-      }
-      else => {
-        if answer.to_int() is some(bid) and @state.can_afford(:player, bid) { return bid }
-        Console.print(words.bad_bid(@state))
-      }
-    }
-  }
-}
-
-fn Session.ask_step(edit self) -> Spot {
-  claim @is_unchanged_from(old self)
-
-  exits = @paths.exits(@state.donkey)
-  loop {
-    answer = answers.ask(edit @input, @mode, words.step_prompt(exits))
-    if answer == "hint" {
-      Console.print(words.hint(@paths, @estimate, @state))
-      continue
-    }
-
-    if exits.first_where(to => answer.equals_no_case_ascii(map.name(to))) is some(to) { return to }
-    Console.print(words.bad_step(@state.donkey))
-  }
-}
-
-fn Session.announce(self, ending: Ending) {
-  Console.print(words.scene(@paths, @state, @mode))
-  said = match @mode {
-    :single_game => words.ending(ending)
-    :match_day => words.day_ending(scoring.outcome_at(@paths, @state.donkey))
-  }
-
-  Console.print("\n{said}")
 }

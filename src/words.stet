@@ -136,7 +136,7 @@ pub table ending(how: Ending) -> Str {
   :nightfall      => "Night falls, and the donkey dozes off, still undecided. It's a draw."
 }
 
-pub const farewell = "You leave the donkey to its thoughts."
+pub const farewell = "\nYou leave the donkey to its thoughts."
 
 pub fn day_heading(board: Scoreboard) -> Text {
   "\nDay {board.next_day()} of {board.length}. Web {board.next_seed()}."
