@@ -1,4 +1,6 @@
-import ./helpers { after_ties, bids, game_at, lead, road, spot_named, wander, web_of }
+import ./helpers {
+  after_ties, bids, game_at, junctions, lead, road, spot_named, up_to, wander, web_of,
+}
 import ./plain
 
 fn road_estimate() -> Estimate { Estimate.new(road(), :single_game) }
@@ -64,10 +66,10 @@ fn forced_wins(paths: Web, turns: Int, ties_to_player: Bool) -> List<List<Bool>>
   var wins = all_spots().map(spot => List.filled(101, spot == 7))
   for _ in 0..turns {
     later = copy wins
-    for spot in all_spots().filter(spot => not web.is_haystack(spot)) {
+    for spot in junctions() {
       exits = paths.exits(spot)
       for purse in 0..=100 {
-        wins[spot][purse] = range_of(purse).any(bid => {
+        wins[spot][purse] = up_to(purse).any(bid => {
           outbid = if ties_to_player { bid + 1 } else { bid }
           exits.any(to => later[to][purse - bid])
             and (outbid > 100 - purse or exits.all(to => later[to][purse + outbid]))
@@ -78,8 +80,6 @@ fn forced_wins(paths: Web, turns: Int, ties_to_player: Bool) -> List<List<Bool>>
 
   wins
 }
-
-fn range_of(last: Int) -> List<Int> { List.filled_by(last + 1, n => n) }
 
 test "the estimate lies between the exact answers for winning and for losing every tie" {
   paths = web_of(u32(each(0..6)))
@@ -163,11 +163,18 @@ fn after_any_step(paths: Web, state: Game) -> List<Game> {
   reached
 }
 
+// Every game that's about to bid, one paid step away from a wandering day.
+fn varied_auctions(paths: Web, seed: u32) -> List<Game> {
+  // The step takes one turn, and the auction after it needs another.
+  starts = wander(paths, seed).filter(state => state.turns_left >= 2)
+  starts.flat_map(start => after_any_step(paths, start)).filter(state => state.phase() == :bidding)
+}
+
 test "a player who has enough and bids the price still has enough, whoever leads" (seed: u32) {
   paths = web_of(seed)
   estimate = Estimate.new(paths, each(Mode.all))
-  for state in wander(paths, seed)[..19].flat_map(earlier => after_any_step(paths, earlier)) {
-    if state.phase() != :bidding or not has_enough(estimate, state, state.donkey) { continue }
+  for state in varied_auctions(paths, seed) {
+    if not has_enough(estimate, state, state.donkey) { continue }
     price = estimate.fair_price(paths, state)
     exits = paths.exits(state.donkey)
     for his in [price - 1, price + 1] {
@@ -187,8 +194,7 @@ test "a player who has enough and bids the price still has enough, whoever leads
 test "prices match a plain version's, however the carrots are split" (seed: u32) {
   (paths, mode) = (web_of(seed), each(Mode.all))
   (estimate, needs) = (Estimate.new(paths, mode), plain.Needs.new(paths, mode))
-  for state in wander(paths, seed)[..19].flat_map(earlier => after_any_step(paths, earlier)) {
-    if state.phase() != :bidding { continue }
+  for state in varied_auctions(paths, seed) {
     expect estimate.fair_price(paths, state) == needs.price(position_of(state))
   }
 }

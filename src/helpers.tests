@@ -15,6 +15,11 @@ pub fn spot_named(name: Str) -> Spot {
   web.all_spots().first_where(spot => map.name(spot) == name) else panic("there's no such spot")
 }
 
+pub fn junctions() -> List<Spot> { web.all_spots().filter(spot => not web.is_haystack(spot)) }
+
+// The numbers from 0 to `last`, including both.
+pub fn up_to(last: Int) -> List<Int> { List.filled_by(last + 1, n => n) }
+
 pub fn bids(player: Carrots, computer: Carrots) -> Amounts { Amounts { player, computer } }
 
 pub fn after_ties(count: Int) -> Game {

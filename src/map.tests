@@ -1,4 +1,4 @@
-import ./helpers { web_of }
+import ./helpers { junctions, web_of }
 
 expect all_spots().map(spot => name(spot)).join(" ")
   == "A B C D E F G HOME H I J RIVAL K L M N O P Q"
@@ -58,7 +58,7 @@ test "the drawing shows just the steps that can be taken, and the donkey" (
   paths = web_of(seed)
   drawing = draw(paths, donkey)
   expect drawing.count("(") == 1 and drawing.contains("({name(donkey)})")
-  for from in all_spots().filter(spot => not is_haystack(spot)) {
+  for from in junctions() {
     expect all_spots().filter(to => seems_to_lead(drawing.lines(), from, to)) == paths.exits(from)
   }
 }

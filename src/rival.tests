@@ -1,6 +1,6 @@
 import random
 import ./game { Ending }
-import ./helpers { bids, game_at, lead, road, spot_named, wander, web_of }
+import ./helpers { bids, game_at, junctions, lead, road, spot_named, up_to, wander, web_of }
 import ./plain
 import ./scoring { Mode }
 
@@ -85,7 +85,7 @@ test "at any junction, it takes the best exit that's no gift, if it has one besi
   rival = rival_on(paths, skill, each(Mode.all))
   turn = each(drawn_turn, 19, 20)
   purses: List<Carrots> = [0, 48, 49, 50, 64, 99, drawn_purse]
-  for donkey in web.all_spots().filter(spot => not web.is_haystack(spot)) {
+  for donkey in junctions() {
     for purse in purses.filter(purse => purse < 100) {
       var state = game_at(turn, donkey, purse)
       state.settle(bids(0, 1))
@@ -104,7 +104,7 @@ fn total_bid(skill: Skill, mode: Mode) -> Int {
   var total = 0, rng = random.new(1)
   for seed in 0..3 {
     rival = rival_on(web_of(u32(seed)), skill, mode)
-    for donkey in web.all_spots().filter(spot => not web.is_haystack(spot)) {
+    for donkey in junctions() {
       for purse in 0..=100 by 5 {
         for turn in [5, 15, 19] {
           total += rival.choose_bid(game_at(turn, donkey, purse), edit rng)
@@ -116,8 +116,10 @@ fn total_bid(skill: Skill, mode: Mode) -> Int {
   total
 }
 
-// A bid is weighed by the steps that could follow it. These totals were recorded, so that a rule
-// that's only meant for its real steps can't move its bids unnoticed.
+// These totals were recorded from the program, so that a change to something else, such as its
+// steps or the player's prices, can't move its bids unnoticed. Only record them again if you were
+// asked to change its bids, or the needs or webs that they come from, and say so in the commit.
+// Otherwise a failure here is a fault in your change. The failure prints the new total.
 test total_bid {
   :dozy, :single_game   => 42213
   :canny, :single_game  => 43562
@@ -127,27 +129,41 @@ test total_bid {
   :shrewd, :match_day   => 56193
 }
 
-// The ways that a player might bid.
-type Style = fixed(Carrots) | above_break_even(Int) | anything
+// The ways that a player might play.
+type Style = fixed(Carrots) | above_break_even(Int) | anything | following(hints: Estimate)
 
-fn play_out(seed: u32, skill: Skill, style: Style) -> Ending {
+fn Style.choose_bid(self, rival: Rival, state: Game, edit rng: random.Rng) -> Carrots {
+  wish = match self {
+    :fixed(bid) => bid
+    :above_break_even(extra) => rival.estimate.break_even_bid(rival.paths, state) + extra
+    :anything => rng.below(state.purses.player + 1)
+    :following(hints) => hints.fair_price(rival.paths, state)
+  }
+
+  wish.clamp(0, state.purses.player)
+}
+
+// A player who isn't following hints steps as the computer would in their place.
+fn Style.choose_step(self, rival: Rival, state: Game) -> Spot {
+  exits = rival.paths.exits(state.donkey)
+  :following(hints) = self else return rival.best_step(state, :player, exits)
+  exits.min_by(to => (hints.purse_needed(state, :player, to) else 101, to != plain.home))
+    else panic("there's no exit")
+}
+
+// Returns the finished game. The computer plays as it would in `mode`.
+fn play_out(seed: u32, skill: Skill, style: Style, mode: Mode = :single_game) -> Game {
   paths = web_of(seed)
-  rival = rival_on(paths, skill)
+  rival = rival_on(paths, skill, mode)
   var state = Game.new(), rng = random.stream(seed, 1)
   loop {
     match state.phase() {
-      :over(ending) => return ending
+      :over(_) => return state
       :stepping(:computer) => state.step(paths, :computer, rival.choose_step(state))
-      :stepping(:player) =>
-        state.step(paths, :player, rival.best_step(state, :player, paths.exits(state.donkey)))
+      :stepping(:player) => state.step(paths, :player, style.choose_step(rival, state))
       :bidding => {
-        wish = match style {
-          :fixed(bid) => bid
-          :above_break_even(extra) => rival.estimate.break_even_bid(paths, state) + extra
-          :anything => rng.below(state.purses.player + 1)
-        }
-
-        state.settle(bids(wish.clamp(0, state.purses.player), rival.choose_bid(state, edit rng)))
+        ours = style.choose_bid(rival, state, edit rng)
+        state.settle(bids(ours, rival.choose_bid(state, edit rng)))
       }
     }
   }
@@ -156,7 +172,7 @@ fn play_out(seed: u32, skill: Skill, style: Style) -> Ending {
 fn count_endings(skill: Skill, style: Style, wanted: Ending) -> Int {
   var count = 0
   for seed in 0..40 {
-    if play_out(u32(seed), skill, style) == wanted { count += 1 }
+    if play_out(u32(seed), skill, style).phase() == :over(wanted) { count += 1 }
   }
 
   count
@@ -211,8 +227,6 @@ fn is_sure_to_win(paths: Web, margins: [Int], state: Game, bid: Int) -> Bool {
   })
 }
 
-fn up_to(last: Int) -> List<Int> { List.filled_by(last + 1, n => n) }
-
 type TieCount = Int where 0 <= it <= 17
 
 test "on any last turn of a match day, it makes a sure bid if there is one, and takes a best exit" (
@@ -226,7 +240,7 @@ test "on any last turn of a match day, it makes a sure bid if there is one, and 
   margins = web.all_spots().map(spot => margin_at(paths, spot))
   purses: List<Carrots> = [0, 1, 49, 50, 51, 100, drawn_purse]
   var rng = random.new(seed)
-  for donkey in web.all_spots().filter(spot => not web.is_haystack(spot)) {
+  for donkey in junctions() {
     for purse in purses {
       var state = game_at(20 - ties, donkey, purse)
       for _ in 0..ties { state.settle(bids(0, 0)) }
@@ -242,29 +256,11 @@ test "on any last turn of a match day, it makes a sure bid if there is one, and 
   }
 }
 
-// Plays a day of a match against a player who follows the hints, and returns its margin. The
-// computer plays as it would in `mode`.
+// Plays a day of a match against a player who follows the hints, and returns its margin.
 fn margin_against_hints(seed: u32, skill: Skill, mode: Mode) -> Int {
   paths = web_of(seed)
-  (rival, hints) = (rival_on(paths, skill, mode), Estimate.new(paths, :match_day))
-  var state = Game.new(), rng = random.stream(seed, 1)
-  loop {
-    match state.phase() {
-      :over(_) => return margin_at(paths, state.donkey)
-      :stepping(:computer) => state.step(paths, :computer, rival.choose_step(state))
-      :stepping(:player) => {
-        cheapest = paths.exits(state.donkey).min_by(to => {
-          (hints.purse_needed(state, :player, to) else 101, to != plain.home)
-        }) else panic("there's no exit")
-
-        state.step(paths, :player, cheapest)
-      }
-      :bidding => {
-        ours = min(hints.fair_price(paths, state), state.purses.player)
-        state.settle(bids(ours, rival.choose_bid(state, edit rng)))
-      }
-    }
-  }
+  finished = play_out(seed, skill, :following(Estimate.new(paths, :match_day)), mode)
+  margin_at(paths, finished.donkey)
 }
 
 fn total_margin(skill: Skill, mode: Mode = :match_day) -> Int {

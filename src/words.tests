@@ -1,5 +1,5 @@
 import ./game { Carrots }
-import ./helpers { after_ties, bids, ended_at, game_at, lead, web_of }
+import ./helpers { after_ties, bids, ended_at, game_at, junctions, lead, web_of }
 
 fn said_after(before: Game, ours: Carrots, his: Carrots) -> Text {
   var after = copy before
@@ -76,7 +76,7 @@ test "a hint at a step warns of just the exits from which Buridan wins next turn
   paths = web_of(seed)
   (estimate, turn) = (Estimate.new(paths, each(Mode.all)), each(3, 19, 20))
   purses: List<Carrots> = [1, 50, 51, 52, drawn_purse]
-  for donkey in web.all_spots().filter(spot => not web.is_haystack(spot)) {
+  for donkey in junctions() {
     for purse in purses.filter(purse => purse > 0) {
       var state = game_at(turn, donkey, purse)
       expect not hint(paths, estimate, state).contains("outbid")
