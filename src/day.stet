@@ -4,10 +4,10 @@ import random
 import ./answers { Quit }
 import ./chart
 import ./estimate { Estimate }
-import ./game { Amounts, Carrots, Ending, Game }
+import ./game { Amounts, Carrots, Game }
 import ./map
 import ./rival { Rival, Skill }
-import ./scoring { Mode }
+import ./scoring { Mode, Outcome }
 import ./web { Spot, Web }
 import ./words
 
@@ -62,7 +62,9 @@ fn Session.play_day(edit self) {
   claim succeeds == answers.read_answer never failed
   claim (fails Quit(_)) == answers.read_answer failed Quit(_)
   claim if succeeds {
-    any Session.announce(_, ending) returned _ { @state.phase() == :over(ending) }
+    any Session.announce(_, outcome) returned _ {
+      outcome == scoring.outcome_at(@paths, @state.donkey)
+    }
   }
 
   // Nightfall ends any stalemate.
@@ -86,7 +88,7 @@ fn Session.play_day(edit self) {
       :bidding => @hold_auction()
       :stepping(:player) => @take_players_step()
       :stepping(:computer) => @take_computers_step()
-      :over(ending) => return @announce(ending)
+      :over(_) => return @announce(scoring.outcome_at(@paths, @state.donkey))
     }
   }
 }
@@ -135,7 +137,7 @@ spec fn is_public(session: Session, text: Str) -> Bool {
     or text == words.bid_prompt(session.state)
     or text == words.price_out_of_reach(session.estimate.fair_price(session.paths, session.state))
     or text == words.bad_bid(session.state)
-    or text == words.hint(session.paths, session.estimate, session.state)
+    or text == words.bid_hint(session.paths, session.estimate, session.state)
     or text == words.help_again(session.mode)
 }
 
@@ -240,7 +242,7 @@ fn Session.ask_bid(edit self) -> Carrots {
   loop {
     answer = answers.ask(edit @input, @mode, words.bid_prompt(@state))
     match answer {
-      "hint" => Console.print(words.hint(@paths, @estimate, @state))
+      "hint" => Console.print(words.bid_hint(@paths, @estimate, @state))
       "fair" => {
         price = @estimate.fair_price(@paths, @state)
         if @state.can_afford(:player, price) { return price }
@@ -262,7 +264,7 @@ fn Session.ask_step(edit self) -> Spot {
   loop {
     answer = answers.ask(edit @input, @mode, words.step_prompt(exits))
     if answer == "hint" {
-      Console.print(words.hint(@paths, @estimate, @state))
+      Console.print(words.step_hint(@paths, @estimate, @state))
       continue
     }
 
@@ -271,12 +273,7 @@ fn Session.ask_step(edit self) -> Spot {
   }
 }
 
-fn Session.announce(self, ending: Ending) {
+fn Session.announce(self, outcome: Outcome) {
   Console.print(words.scene(@paths, @state, @mode))
-  said = match @mode {
-    :single_game => words.ending(ending)
-    :match_day => words.day_ending(scoring.outcome_at(@paths, @state.donkey))
-  }
-
-  Console.print("\n{said}")
+  Console.print(words.ending(outcome, @mode))
 }

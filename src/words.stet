@@ -1,6 +1,6 @@
 // What the game says.
 import ./estimate { Estimate }
-import ./game { Amounts, Ending, Game }
+import ./game { Amounts, Game }
 import ./map
 import ./rival { Skill }
 import ./scoreboard { Scoreboard }
@@ -68,23 +68,31 @@ pub fn scene(paths: Web, state: Game, mode: Mode) -> Text {
   "{view}\nSteps: {ours} to HOME, {his} to RIVAL."
 }
 
-pub fn hint(paths: Web, estimate: Estimate, state: Game) -> Text {
+pub fn bid_hint(paths: Web, estimate: Estimate, state: Game) -> Text {
+  hint_with(paths, estimate, state, "{step_worth(estimate.fair_price(paths, state))}.")
+}
+
+pub fn step_hint(paths: Web, estimate: Estimate, state: Game) -> Text {
+  exits = paths.exits(state.donkey)
+  choices = exits.map(to => {
+    "{needed_text(estimate.purse_needed(state, :player, to))} at {map.name(to)}"
+  })
+
+  warnings = exits.filter(to => state.is_gift(paths, :player, to)).map(to => gift_warning(to))
+  hint_with(paths, estimate, state, "You'd need {choices.join(", ")}.{warnings.join("")}")
+}
+
+fn gift_warning(exit: Spot) -> Text {
+  "\nFrom {map.name(exit)}, Buridan can outbid you and reach RIVAL."
+}
+
+fn step_worth(price: Int) -> Text { "This step is worth up to {carrots(price)}" }
+
+// The map of needs and the player's purse, followed by the advice.
+fn hint_with(paths: Web, estimate: Estimate, state: Game, advice: Str) -> Text {
   needs = map.draw_labeled(paths, state.donkey, spot => {
     needed_text(estimate.purse_needed(state, :player, spot))
   })
-
-  advice = if state.phase() == :bidding {
-    "This step is worth up to {carrots(estimate.fair_price(paths, state))}."
-  } else {
-    exits = paths.exits(state.donkey)
-    choices = exits.map(to => {
-      "{needed_text(estimate.purse_needed(state, :player, to))} at {map.name(to)}"
-    })
-
-    gifts = exits.filter(to => state.is_gift(paths, :player, to))
-    warnings = gifts.map(to => "\nFrom {map.name(to)}, Buridan can outbid you and reach RIVAL.")
-    "You'd need {choices.join(", ")}.{warnings.join("")}"
-  }
 
   heading = "The purse that you need to win by nightfall, roughly (x is out of reach):"
   "\n{heading}\n\n{needs}\n\nYou hold {state.purses.player}. {advice}"
@@ -103,7 +111,7 @@ pub fn bad_bid(state: Game) -> Text {
 }
 
 pub fn price_out_of_reach(price: Int) -> Text {
-  "This step is worth up to {carrots(price)}, which is more than you hold."
+  "{step_worth(price)}, which is more than you hold."
 }
 
 pub fn opened_bids(bids: Amounts, before: Game, after: Game) -> Text {
@@ -130,24 +138,34 @@ pub fn bad_step(from: Spot) -> Text { "No path leads there from {map.name(from)}
 
 pub fn computer_step(to: Spot) -> Text { "Buridan leads the donkey to {map.name(to)}." }
 
-pub table ending(how: Ending) -> Str {
-  :won(:player)   => "The donkey has decided: it was your hay all along. You win!"
-  :won(:computer) => "The donkey buries its nose in Buridan's hay. Buridan wins."
-  :nightfall      => "Night falls, and the donkey dozes off, still undecided. It's a draw."
+pub fn ending(outcome: Outcome, mode: Mode) -> Text {
+  "\n{what_happened(outcome, mode)} {who_gains(outcome, mode)}"
+}
+
+table what_happened(outcome: Outcome, mode: Mode) -> Str {
+  :haystack(:player)   | _            => "The donkey has decided: it was your hay all along."
+  :haystack(:computer) | _            => "The donkey buries its nose in Buridan's hay."
+  _                    | :single_game => "Night falls, and the donkey dozes off, still undecided."
+  :nearer(:player)     | :match_day   => "Night falls with the donkey nearer to HOME."
+  :nearer(:computer)   | :match_day   => "Night falls with the donkey nearer to RIVAL."
+  :level               | :match_day   => "Night falls with the donkey equally near both haystacks."
+}
+
+table who_gains(outcome: Outcome, mode: Mode) -> Str {
+  :haystack(:player)   | :single_game => "You win!"
+  :haystack(:computer) | :single_game => "Buridan wins."
+  _                    | :single_game => "It's a draw."
+  :haystack(:player)   | :match_day   => "You score 2."
+  :haystack(:computer) | :match_day   => "Buridan scores 2."
+  :nearer(:player)     | :match_day   => "You score 1."
+  :nearer(:computer)   | :match_day   => "Buridan scores 1."
+  :level               | :match_day   => "Nobody scores."
 }
 
 pub const farewell = "\nYou leave the donkey to its thoughts."
 
 pub fn day_heading(board: Scoreboard) -> Text {
   "\nDay {board.next_day()} of {board.length}. Web {board.next_seed()}."
-}
-
-pub table day_ending(outcome: Outcome) -> Str {
-  :haystack(:player)   => "The donkey has decided: it was your hay all along. You score 2."
-  :haystack(:computer) => "The donkey buries its nose in Buridan's hay. Buridan scores 2."
-  :nearer(:player)     => "Night falls with the donkey nearer to HOME. You score 1."
-  :nearer(:computer)   => "Night falls with the donkey nearer to RIVAL. Buridan scores 1."
-  :level               => "Night falls with the donkey equally near both haystacks. Nobody scores."
 }
 
 pub fn score(board: Scoreboard) -> Text { "\nScore: {both_scores(board)}." }

@@ -79,13 +79,14 @@ test "a hint at a step warns of just the exits from which Buridan wins next turn
   for donkey in junctions() {
     for purse in purses.filter(purse => purse > 0) {
       var state = game_at(turn, donkey, purse)
-      expect not hint(paths, estimate, state).contains("outbid")
+      expect not bid_hint(paths, estimate, state).contains("outbid")
 
       state.settle(bids(1, 0))
       warnings = paths.exits(donkey)
         .filter(to => loses_at_once(paths, state, to))
         .map(to => "From {map.name(to)}, Buridan can outbid you and reach RIVAL.")
-      (_, some(advice)) = hint(paths, estimate, state).cut_text("You hold") else panic("no advice")
+      (_, some(advice)) =
+        step_hint(paths, estimate, state).cut_text("You hold") else panic("no advice")
       expect advice.lines()[1..].join("\n") == warnings.join("\n")
     }
   }
