@@ -16,6 +16,19 @@ test "the chart closes a game that was left, if any bids were opened" with scena
   })
 }
 
+test "the example in README.md prints the chart that's shown there" with scenarios {
+  with_tool(() => {
+    printed = transcript("--seed 2", lines_of("20 e 9 5 fair e quit"))
+    expect chart_rows(printed) == [
+      "   1   I    50    55   14     20     16  ================#### +4",
+      "   2   E    30    39    9      9     18  ......... tie",
+      "   3   E    29    39    9      5     18  .....",
+      "   4   I    38    56   13     15     15  ===============",
+    ]
+    expect printed.ends_with("is 1 carrot.\nYou overpaid by 4 carrots, on turn 1 at I.\n")
+  })
+}
+
 test "a large bid scales every bar, and a small one still gets a mark" with scenarios {
   with_tool(() => {
     printed = transcript("--seed 53", lines_of("1 61 n 2"))
