@@ -23,7 +23,7 @@ fn overpayment(turn: Turn, ended_the_game: Bool) -> Int {
   max(turn.bids.player - turn.price, 0)
 }
 
-// What overpaying is, by NOTES.md.
+// What overpaying is, by README.md.
 spec fn paid_too_much(turns: [Turn], at: Int, is_over: Bool) -> Int {
   turn = turns.get(at) else return 0
   is_deciding = is_over and at + 1 == turns.size

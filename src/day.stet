@@ -219,7 +219,7 @@ spec fn Session.is_unchanged_from(self, earlier: Session) -> Bool {
     and identical(@estimate, earlier.estimate)
 }
 
-// The number that an answer stands for, by NOTES.md.
+// The number that an answer stands for, by README.md.
 spec fn Session.number_meant(self, answer: Str) -> Int? {
   if answer == "fair" { @estimate.fair_price(@paths, @state) } else { answer.to_int() }
 }
