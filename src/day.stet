@@ -209,7 +209,8 @@ fn Session.take_computers_step(edit self) {
 
 spec fn names(answer: Str, spot: Spot) -> Bool { answer.equals_no_case_ascii(map.name(spot)) }
 
-// Only the input has moved on. That covers the random numbers, which decide the computer's bids.
+// Hints, help, blank lines and refusals are free: only the input has moved on. That covers the
+// random numbers, which decide the computer's bids.
 spec fn Session.is_unchanged_from(self, earlier: Session) -> Bool {
   @state == earlier.state
     and identical(@rng, earlier.rng)
@@ -239,8 +240,9 @@ fn Session.ask_bid(edit self) -> Carrots {
     }
   }
 
+  prompt = words.bid_prompt(@state)
   loop {
-    answer = answers.ask(edit @input, @mode, words.bid_prompt(@state))
+    answer = answers.ask(edit @input, @mode, prompt)
     match answer {
       "hint" => Console.print(words.bid_hint(@paths, @estimate, @state))
       "fair" => {
@@ -261,8 +263,9 @@ fn Session.ask_step(edit self) -> Spot {
   claim @is_unchanged_from(old self)
 
   exits = @paths.exits(@state.donkey)
+  prompt = words.step_prompt(exits)
   loop {
-    answer = answers.ask(edit @input, @mode, words.step_prompt(exits))
+    answer = answers.ask(edit @input, @mode, prompt)
     if answer == "hint" {
       Console.print(words.step_hint(@paths, @estimate, @state))
       continue
