@@ -190,7 +190,7 @@ The proofs don't show that the program never stops with an error, or that the se
 The jobs below are checked by tests, which try many games but not every one.
 
 - **Reading what you type.** The proofs begin once a line has been read as an answer, and don't show
-  that it was read correctly, or that any exit's name is accepted. A referee plays whole games and
+  that it was read correctly, or that every exit's name is accepted. A referee plays whole games and
   matches on paper with its own books, and the program has to print exactly the same lines.
 - **Showing you the game.** The proofs don't show that the screen has the right numbers or names the
   right winner, or that each message comes when it should. So they don't rule out a sealed bid being
